@@ -1,0 +1,92 @@
+// A binary arithmetic coder. Each bit narrows an interval of numbers in proportion to its
+// probability, and the output is the digits of a number in the final interval.
+import ./probability { Bit, Probability, certainty }
+
+// The next four bytes of the output, as a number.
+type Code = Int where 0 <= it < 1 << 32
+
+const top_byte = 1 << 24
+
+// The codes from `low` to `high`, inclusive, that the bits so far allow.
+type Interval { low: Code = 0, high: Code = (1 << 32) - 1 } where low <= high
+
+// Returns the last code that means 1. Those above it mean 0.
+inline fn Interval.split(self, probability: Probability) -> Code {
+  // However narrow the interval and lopsided the odds, each bit gets at least one code.
+  claim if not @is_settled() { @low <= result < @high }
+
+  @low + (@high - @low) * probability / certainty
+}
+
+inline fn Interval.narrowed(self, bit: Bit, probability: Probability) -> Interval {
+  require not @is_settled()
+
+  split = @split(probability)
+  if bit == 1 {
+    Interval { low: @low, high: split }
+  } else {
+    Interval { low: split + 1, high: @high }
+  }
+}
+
+// Whether all of the codes begin with the same byte, which later bits can't change.
+inline fn Interval.is_settled(self) -> Bool { @low / top_byte == @high / top_byte }
+
+inline fn Interval.shifted(self) -> Interval {
+  require @is_settled()
+
+  Interval { low: shift(@low, 0), high: shift(@high, 255) }
+}
+
+// Drops a code's first byte, and adds another at its end.
+inline fn shift(code: Code, byte: u8) -> Code { code % top_byte * 256 + byte }
+
+pub type Encoder { interval: Interval, output: List<u8> }
+  claim not @interval.is_settled()
+
+pub fn Encoder.new() -> Encoder { Encoder { interval: Interval {}, output: [] } }
+
+pub inline fn Encoder.encode(edit self, bit: Bit, probability: Probability) {
+  var interval = @interval.narrowed(bit, probability)
+  while interval.is_settled() {
+    @output.push(u8(interval.low / top_byte))
+    interval = interval.shifted()
+  }
+
+  @interval = interval
+}
+
+pub fn Encoder.finish(take self) -> List<u8> {
+  var output = take @output
+  output.put_be32(u32(@interval.low))
+  output
+}
+
+// The input isn't what an encoder wrote with these probabilities.
+pub data BadCode {}
+
+pub type Decoder { interval: Interval, code: Code, input: [u8], position: Size }
+  claim not @interval.is_settled()
+
+pub fn Decoder.new(input: [u8]) -> Decoder {
+  code = input.be32(0) else fail BadCode {}
+  Decoder { interval: Interval {}, code: Int(code), input, position: 4 }
+}
+
+pub inline fn Decoder.decode(edit self, probability: Probability) -> Bit {
+  bit: Bit = Int(@code <= @interval.split(probability))
+  var interval = @interval.narrowed(bit, probability)
+  while interval.is_settled() {
+    @code = shift(@code, @input.get(@position) else fail BadCode {})
+    @position += 1
+    interval = interval.shifted()
+  }
+
+  @interval = interval
+  bit
+}
+
+// Fails unless the input ends just as the encoder would have ended it.
+pub fn Decoder.finish(self) {
+  if @position != @input.size or @code != @interval.low { fail BadCode {} }
+}
