@@ -52,7 +52,7 @@ fn stretch_table() -> [Logit; 4096] {
   var logit: Logit = 0
   for index in 2048..4096 {
     middle = index * 16 + 8
-    while squash(logit) < middle { logit += 1 }
+    while squash(logit) + squash(logit + 1) < 2 * middle { logit += 1 }
     entries[index] = logit
     entries[4095 - index] = -logit
   }

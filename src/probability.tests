@@ -11,7 +11,7 @@ test "squash favors neither bit" (logit: Logit) {
 
 test "stretch is the inverse of squash" {
   for middle in 8..certainty by 16 {
-    expect (squash(stretch(u16(middle))) - middle).abs() <= 64
+    expect (squash(stretch(u16(middle))) - middle).abs() <= 32
     exact = 256.0 * (F64(middle) / F64(certainty - middle)).ln()
     expect (F64(stretch(u16(middle))) - exact).abs() < 16.0
   }
