@@ -7,6 +7,8 @@
 // What each bucket takes, which is one line of the processor's cache.
 pub const bucket_bytes = 64
 
+pub type BucketCount = Int where 1 <= it <= 1 << 30
+
 // How often an entry has been looked up since it was added. A free entry has 0.
 type Uses = u16
 const max_uses = 65_535
@@ -14,15 +16,15 @@ const max_uses = 65_535
 type Bucket<T, ways> { checks: [u16; ways], uses: [Uses; ways], values: [T; ways] }
 
 pub type Cache<T, ways> { buckets: List<Bucket<T, ways>>, blank: T }
-  where 1 <= buckets.size <= 1 << 31
+  where 1 <= buckets.size <= 1 << 30
 
 // Where an entry is, until a later lookup takes its place.
-pub type Slot { bucket: u32 = 0, way: u8 = 0 }
+pub type Slot { bucket: u32, way: u8 }
+
+pub fn Slot.first() -> Slot { Slot { bucket: 0, way: 0 } }
 
 // A new entry starts with the value `blank`.
-pub fn Cache.new<T: Plain, ways>(bucket_count: Size, blank: T) -> Cache<T, ways> {
-  require 1 <= bucket_count <= 1 << 31
-
+pub fn Cache.new<T: Plain, ways>(bucket_count: BucketCount, blank: T) -> Cache<T, ways> {
   empty: Bucket<T, ways> = Bucket { checks: [0; ways], uses: [0; ways], values: [blank; ways] }
   Cache { buckets: List.filled(bucket_count, empty), blank }
 }

@@ -1,0 +1,17 @@
+fn context(model: Model, text: [u8]) -> u64 {
+  var contexts = Contexts()
+  for byte in text { contexts.push(byte) }
+  contexts.hashes()[Int(model)]
+}
+
+test "an order's context is just that many bytes" {
+  order = each(0..=max_order)
+  model = Model.all[order]
+  ending = "abcdef".last_bytes(order)
+  expect context(model, "xx{ending}") == context(model, "yy{ending}")
+  if order > 0 {
+    expect context(model, "xx{ending}") != context(model, "xx_{ending[1..]}")
+  }
+}
+
+test "models don't share contexts" { expect Set.of(Contexts().hashes()).size == context_count }

@@ -1,0 +1,21 @@
+// Divides the memory that the user chose among the tables. The decoder makes the same plan from
+// the size in the header.
+import ./cache { bucket_bytes }
+
+pub const min_memory = 256 << 10
+pub const max_memory = 64 << 30
+
+// A size in bytes.
+pub type Memory = Int where min_memory <= it <= max_memory
+
+// What's set aside for the mixer's weights and the estimates, whose sizes never change.
+pub const fixed_bytes = 96 << 10
+
+pub data Plan { context_buckets: cache.BucketCount }
+
+pub fn plan(memory: Memory) -> Plan {
+  // The tables fit, and leave less than one bucket unused.
+  claim memory - 64 < fixed_bytes + result.context_buckets * 64 <= memory
+
+  Plan { context_buckets: (memory - fixed_bytes) / bucket_bytes }
+}
