@@ -1,0 +1,94 @@
+// Compresses and decompresses a stream, a block at a time. framing.stet has the layout.
+//
+// In both directions, `read(n)` returns the input's next n bytes, or fewer only at its end.
+import crc { crc32 }
+import ./coder { Decoder, Encoder }
+import ./framing { BadArchive, BlockHeader, BlockSize, max_block_size }
+import ./memory { Memory }
+import ./predictor { Predictor }
+import ./probability { Bit }
+
+pub fn compress<E>(
+  size: Memory,
+  read: fn(Size) -> List<u8> fails E,
+  write: fn([u8]) fails E,
+  block_size: BlockSize = max_block_size,
+) {
+  require block_size > 0
+
+  write(framing.encode_header(size))
+  var predictor = Predictor(size), checksum = u32(0)
+  loop {
+    block = read(block_size)
+    checksum = crc32(checksum, block)
+    coded = encode_block(edit predictor, block)
+    payload = if coded.size < block.size { coded[..] } else { block[..] }
+    write(BlockHeader { size: block.size, payload_size: payload.size, checksum }.encode())
+    write(payload)
+    if block.is_empty() { return }
+  }
+}
+
+// The archive was made with more memory than the caller allows.
+pub data NeedsMemory { size: Memory }
+
+// Writes each block only after its checksum has matched.
+pub fn decompress<E>(limit: Memory, read: fn(Size) -> List<u8> fails E, write: fn([u8]) fails E) {
+  size = framing.decode_header(read(framing.header_size))
+  if size > limit { fail NeedsMemory { size } }
+
+  var predictor = Predictor(size), checksum = u32(0)
+  loop {
+    header = BlockHeader.decode(read(framing.block_header_size))
+    payload = read(header.payload_size)
+    if payload.size < header.payload_size { fail BadArchive.truncated }
+
+    block = restore_block(edit predictor, payload, header.size)
+    checksum = crc32(checksum, block)
+    if checksum != header.checksum { fail BadArchive.damaged }
+    if block.is_empty() { break }
+    write(block)
+  }
+
+  if not read(1).is_empty() { fail BadArchive.trailing_bytes }
+}
+
+fn encode_block(edit predictor: Predictor, block: [u8]) -> List<u8> {
+  var encoder = Encoder()
+  for_each_bit(block, bit => {
+    encoder.encode(bit, predictor.probability)
+    predictor.update(bit)
+  })
+
+  encoder.finish()
+}
+
+fn restore_block(edit predictor: Predictor, take payload: List<u8>, size: BlockSize) -> List<u8> {
+  if payload.size < size {
+    return decode_block(edit predictor, payload, size) catch _ { fail BadArchive.damaged }
+  }
+
+  // The encoder learned from this block before it chose to store it, so the decoder has to as well.
+  for_each_bit(payload, bit => predictor.update(bit))
+  payload
+}
+
+fn decode_block(edit predictor: Predictor, payload: [u8], size: BlockSize) -> List<u8> {
+  var decoder = Decoder(payload), block = List.filled(size, u8(0))
+  for edit byte in block {
+    for _ in 0..8 {
+      bit = decoder.decode(predictor.probability)
+      predictor.update(bit)
+      byte = (byte <<% 1) | u8(bit)
+    }
+  }
+
+  decoder.finish()
+  block
+}
+
+inline fn for_each_bit(bytes: [u8], visit: fn(Bit)) {
+  for byte in bytes {
+    for shift in reverse 0..8 { visit(Int(byte >> shift) & 1) }
+  }
+}

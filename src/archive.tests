@@ -1,0 +1,97 @@
+import ./memory { max_memory, min_memory }
+import ./samples { noise, prose }
+
+type Source { rest: [u8] }
+
+fn Source.read(edit self, count: Size) -> List<u8> {
+  piece = copy @rest.first_items(count)
+  @rest = @rest[piece.size..]
+  piece
+}
+
+fn pack(file: [u8], block_size: BlockSize = max_block_size, size: Memory = min_memory) -> List<u8> {
+  var source = Source { rest: file }, packed = List<u8>()
+  compress(size, count => source.read(count), bytes => packed.extend(bytes), block_size)
+  packed
+}
+
+fn unpack_into(edit file: List<u8>, packed: [u8], limit: Memory = max_memory) {
+  var source = Source { rest: packed }
+  decompress(limit, count => source.read(count), bytes => file.extend(bytes))
+}
+
+fn unpack(packed: [u8], limit: Memory = max_memory) -> List<u8> {
+  var file = List<u8>()
+  unpack_into(edit file, packed, limit)
+  file
+}
+
+// At 40 bytes a block, this has coded blocks before and after a stored one, and a short one.
+fn mixed_sample() -> List<u8> { prose(80) + noise(40) + prose(30) }
+
+type Piece = bytes(List<u8>) | words(u8) | run(u8, u8) | everything_again
+
+test "any file comes back, with any memory and block size" (
+  pieces: List<Piece>,
+  extra: u16,
+  step: u8,
+) {
+  var file = List<u8>()
+  for piece in pieces.first_items(5) {
+    match piece {
+      :bytes(bytes) => file.extend(bytes)
+      :words(size) => file.extend(prose(size))
+      :run(byte, size) => file.grow_by(size, byte)
+      :everything_again => file.append(copy file)
+    }
+  }
+
+  expect unpack(pack(file, block_size: Int(step) + 1, size: min_memory + extra)) == file
+}
+
+test "files that end at or near the edge of a block come back" {
+  file = prose(each(0, 1, 99, 100, 101, 200))
+  expect unpack(pack(file, block_size: 100)) == file
+}
+
+test "a file that overfills the tables comes back" {
+  file = noise(20_000) + prose(20_000)
+  packed = pack(file, block_size: 10_000)
+  expect packed.size < 23_000
+  expect unpack(packed) == file
+}
+
+test "noise grows by only the headers" {
+  expect pack([]).size == 28
+  expect pack(noise(3000), block_size: 1000).size == 3000 + 28 + 3 * 12
+}
+
+test "an archive with any byte changed is refused, and no wrong byte is written" {
+  file = mixed_sample()
+  var packed = pack(file, block_size: 40), written = List<u8>()
+  expect packed.contains(noise(40)) and not packed.contains(prose(40))
+  packed[each(0..packed.size)] ^= each(1, 0x80)
+  expect unpack_into(edit written, packed) fails BadArchive(_)
+  expect file.starts_with(written)
+}
+
+test "an archive that's cut short anywhere is refused" {
+  packed = pack(mixed_sample(), block_size: 40)
+  expect unpack(packed[..each(3..packed.size)]) fails BadArchive(:truncated)
+}
+
+test "an archive that has lost a whole block is refused" {
+  packed = pack(noise(30), block_size: 10)
+  start = 16 + 22 * each(0..3)
+  expect unpack(concat([packed[..start], packed[start + 22..]])) fails BadArchive(:damaged)
+}
+
+test "bytes after the end are refused" {
+  expect unpack(pack("abc") + [0]) fails BadArchive(:trailing_bytes)
+}
+
+test "the caller can limit the memory that an archive asks for" {
+  packed = pack("abc", size: 300_000)
+  expect unpack(packed, limit: 300_000) == "abc".bytes
+  expect unpack(packed, limit: 299_999) fails NeedsMemory { size: 300_000 }
+}
