@@ -19,3 +19,15 @@ pub fn plan(memory: Memory) -> Plan {
 
   Plan { context_buckets: (memory - fixed_bytes) / bucket_bytes }
 }
+
+// Writes a size as the command line takes it, in the largest unit that keeps it exact.
+pub fn describe(memory: Memory) -> Text {
+  for (unit, letter) in [(1 << 30, "G"), (1 << 20, "M"), (1 << 10, "K")] {
+    if memory % unit == 0 { return "{memory / unit}{letter}" }
+  }
+
+  "{memory}"
+}
+
+expect describe(max_memory) == "64G" and describe(1536 << 10) == "1536K"
+expect describe(300_001) == "300001"
