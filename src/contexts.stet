@@ -4,12 +4,26 @@ import ./models { Model, context_count }
 
 const max_order = 6
 
-// `recent` has the last eight bytes, with the latest in its lowest bits.
-pub type Contexts { recent: u64 = 0 }
+pub type Contexts {
+  recent: u64 = 0,  // The last eight bytes, with the latest in the lowest bits.
+  word: u64 = 0,    // A hash of the current word so far, or 0 between words.
+  previous_word: u64 = 0,
+}
 
 pub fn Contexts.new() -> Contexts { Contexts {} }
 
-pub fn Contexts.push(edit self, byte: u8) { @recent = (@recent <<% 8) | u64(byte) }
+pub fn Contexts.push(edit self, byte: u8) {
+  @recent = (@recent <<% 8) | u64(byte)
+  if is_in_word(byte) {
+    @word = hash(@word, u64(byte.lower_ascii()))
+  } else if @word != 0 {
+    @previous_word = @word
+    @word = 0
+  }
+}
+
+// Bytes beyond ASCII count as letters, so that words in UTF-8 stay whole.
+inline fn is_in_word(byte: u8) -> Bool { byte.is_letter() or byte >= 128 }
 
 // Returns the byte that was pushed `age` bytes before the latest.
 pub inline fn Contexts.recent_byte(self, age: Int) -> u8 {
@@ -24,6 +38,10 @@ pub fn Contexts.hashes(self) -> [u64; context_count] {
   for order in 0..=max_order {
     keys[Int(Model.order_0) + order] = @recent & ((u64(1) << (8 * order)) - 1)
   }
+
+  word_or_gap = if @word != 0 { @word } else { u64(@recent_byte(0)) }
+  keys[Int(Model.word)] = word_or_gap
+  keys[Int(Model.word_pair)] = hash(word_or_gap, @previous_word)
 
   for model, edit key in keys { key = hash(key, u64(model)) }
   keys

@@ -15,3 +15,15 @@ test "an order's context is just that many bytes" {
 }
 
 test "models don't share contexts" { expect Set.of(Contexts().hashes()).size == context_count }
+
+test "a word is the same in either case, whatever came before it" {
+  expect context(:word, "one. Compress") == context(:word, "two-compRESS")
+  expect context(:word, "compress") != context(:word, "decompress")
+  expect context(:word, "résumé") != context(:word, "consumé")
+}
+
+test "a word pair ignores what's between the words" {
+  expect context(:word_pair, "a big, red") == context(:word_pair, "the big\n  red")
+  expect context(:word_pair, "big red") != context(:word_pair, "small red")
+  expect context(:word_pair, "big ") != context(:word_pair, "small ")
+}

@@ -8,10 +8,12 @@ pub table Model | title: Str {
   order_4       | "order 4"
   order_5       | "order 5"
   order_6       | "order 6"
+  word          | "word"
+  word_pair     | "word pair"
   bias          | "bias"  // A constant, by which the mixer can lean toward one bit.
 }
 
 // The models at the start of the list predict from what followed the same context before.
-pub const context_count = 7
+pub const context_count = 9
 
 expect context_count == Int(Model.bias)
