@@ -1,19 +1,30 @@
 // Works out each model's context from the bytes so far.
 import ./cache { hash }
+import ./lines { Lines }
 import ./models { Model, context_count }
+import ./window { Window }
 
 const max_order = 6
+
+// Columns from here on share their statistics.
+const max_column = 255
 
 pub type Contexts {
   recent: u64 = 0,  // The last eight bytes, with the latest in the lowest bits.
   word: u64 = 0,    // A hash of the current word so far, or 0 between words.
   previous_word: u64 = 0,
+  pub readonly window: Window,
+  pub readonly lines: Lines,
 }
 
-pub fn Contexts.new() -> Contexts { Contexts {} }
+pub fn Contexts.new(window_bytes: Size) -> Contexts {
+  Contexts { window: Window(window_bytes), lines: Lines() }
+}
 
 pub fn Contexts.push(edit self, byte: u8) {
   @recent = (@recent <<% 8) | u64(byte)
+  @window.push(byte)
+  @lines.advance(byte, @window)
   if is_in_word(byte) {
     @word = hash(@word, u64(byte.lower_ascii()))
   } else if @word != 0 {
@@ -42,6 +53,11 @@ pub fn Contexts.hashes(self) -> [u64; context_count] {
   word_or_gap = if @word != 0 { @word } else { u64(@recent_byte(0)) }
   keys[Int(Model.word)] = word_or_gap
   keys[Int(Model.word_pair)] = hash(word_or_gap, @previous_word)
+
+  // Both of these go by the byte above. One adds its neighbors, and the other its column.
+  above = u64(@lines.above * 2 + Int(@lines.is_repeating))
+  keys[Int(Model.above)] = above | (u64(@lines.above_right) << 16) | (u64(@recent_byte(0)) << 32)
+  keys[Int(Model.column)] = above | (u64(min(@lines.column, max_column)) << 16)
 
   for model, edit key in keys { key = hash(key, u64(model)) }
   keys

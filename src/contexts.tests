@@ -1,5 +1,5 @@
 fn context(model: Model, text: [u8]) -> u64 {
-  var contexts = Contexts()
+  var contexts = Contexts(1024)
   for byte in text { contexts.push(byte) }
   contexts.hashes()[Int(model)]
 }
@@ -14,7 +14,7 @@ test "an order's context is just that many bytes" {
   }
 }
 
-test "models don't share contexts" { expect Set.of(Contexts().hashes()).size == context_count }
+test "models don't share contexts" { expect Set.of(Contexts(1024).hashes()).size == context_count }
 
 test "a word is the same in either case, whatever came before it" {
   expect context(:word, "one. Compress") == context(:word, "two-compRESS")

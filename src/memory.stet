@@ -1,6 +1,7 @@
 // Divides the memory that the user chose among the tables. The decoder makes the same plan from
 // the size in the header.
-import ./cache { bucket_bytes }
+import ./cache { BucketCount, bucket_bytes }
+import ./window { max_window_bytes }
 
 pub const min_memory = 256 << 10
 pub const max_memory = 64 << 30
@@ -11,13 +12,15 @@ pub type Memory = Int where min_memory <= it <= max_memory
 // What's set aside for the mixer's weights and the estimates, whose sizes never change.
 pub const fixed_bytes = 96 << 10
 
-pub data Plan { context_buckets: cache.BucketCount }
+pub data Plan { window_bytes: Size, context_buckets: BucketCount }
 
 pub fn plan(memory: Memory) -> Plan {
   // The tables fit, and leave less than one bucket unused.
-  claim memory - 64 < fixed_bytes + result.context_buckets * 64 <= memory
+  claim memory - 64 < fixed_bytes + result.window_bytes + result.context_buckets * 64 <= memory
 
-  Plan { context_buckets: (memory - fixed_bytes) / bucket_bytes }
+  // The window is the largest power of two that takes no more than a sixth.
+  window_bytes = min(1 << ((memory / 6).bit_width() - 1), max_window_bytes)
+  Plan { window_bytes, context_buckets: (memory - fixed_bytes - window_bytes) / bucket_bytes }
 }
 
 // Writes a size as the command line takes it, in the largest unit that keeps it exact.

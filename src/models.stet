@@ -10,10 +10,12 @@ pub table Model | title: Str {
   order_6       | "order 6"
   word          | "word"
   word_pair     | "word pair"
+  above         | "above"
+  column        | "column"
   bias          | "bias"  // A constant, by which the mixer can lean toward one bit.
 }
 
 // The models at the start of the list predict from what followed the same context before.
-pub const context_count = 9
+pub const context_count = 11
 
 expect context_count == Int(Model.bias)

@@ -4,6 +4,7 @@ import ./cache { Cache, Slot, hash }
 import ./contexts { Contexts }
 import ./estimate { Estimate }
 import ./history { History }
+import ./lines { nothing }
 import ./memory { Memory }
 import ./mixer { Inputs, Mixer, Selection }
 import ./models { Model, context_count }
@@ -49,7 +50,7 @@ fn estimates_from_counts() -> [Estimate; 256] {
 pub fn Predictor.new(size: Memory) -> Predictor {
   plan = memory.plan(size)
   var predictor = Predictor {
-    contexts: Contexts(),
+    contexts: Contexts(plan.window_bytes),
     trees: Cache<Tree, trees_per_bucket>(plan.context_buckets, [history.unseen; 17]),
     estimates: Box.of([first_estimates; context_count]),
     mixer: Mixer(),
@@ -118,12 +119,15 @@ inline fn Predictor.predict(edit self) {
 // Chooses the mixer's rows. Each way of choosing has its own range of them.
 inline fn Predictor.select_rows(self, orders_seen: Int) -> Selection {
   bits_done = @partial.bit_width() - 1
+  lines = @contexts.lines
+  is_like_above = lines.above != nothing and (256 + lines.above) >> (8 - bits_done) == @partial
+  likeness = if is_like_above { 1 + Int(lines.is_repeating) } else { 0 }
   [
     0,
     @partial,
     256 + Int(@contexts.recent_byte(0)),
     512 + Int(@contexts.recent_byte(1)),
     768 + orders_seen,
-    832 + bits_done * 7 + orders_seen,
+    832 + (likeness * 8 + bits_done) * 7 + orders_seen,
   ]
 }

@@ -1,0 +1,31 @@
+fn lines_after(text: [u8], capacity: Size = 1024) -> Lines {
+  var window = Window(capacity), lines = Lines()
+  for byte in text {
+    window.push(byte)
+    lines.advance(byte, window)
+  }
+
+  lines
+}
+
+test "the bytes above are those that splitting the text into lines finds" (picks: List<u8>) {
+  text = picks.first_items(500).map(pick => "ab\n".bytes[pick % 3])
+  rows = text.split('\n').list()
+  column = rows[rows.size - 1].size
+  previous = if rows.size > 1 { concat([rows[rows.size - 2], "\n"]) } else { List<u8>() }
+
+  lines = lines_after(text)
+  expect lines.column == column
+  expect lines.above == (previous.get(column).map(byte => Int(byte)) else nothing)
+  expect lines.above_right == (previous.get(column + 1).map(byte => Int(byte)) else nothing)
+}
+
+test "it notices when a line is repeating the one above" {
+  expect lines_after("abc\nxb").is_repeating
+  expect not lines_after("abc\nax").is_repeating
+}
+
+test "there's nothing above once the previous line has left the window" {
+  expect lines_after("abcdefg\nab", capacity: 8).above == Int(u8('c'))
+  expect lines_after("abcdefgh\nab", capacity: 8).above == nothing
+}

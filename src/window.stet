@@ -1,0 +1,33 @@
+// The latest bytes of the file, as many as fit. Positions count from the start of the file.
+
+// Distances within a window have to fit in 32 bits.
+pub const max_window_bytes = 1 << 31
+
+pub type Window { ring: List<u8>, pub readonly end: Size = 0 }
+  where ring.size.is_power_of_two() and ring.size <= max_window_bytes
+
+pub fn Window.new(capacity: Size) -> Window {
+  require capacity.is_power_of_two(), capacity <= max_window_bytes
+
+  Window { ring: List.filled(capacity, u8(0)) }
+}
+
+pub inline fn Window.push(edit self, byte: u8) {
+  @ring[@end & (@ring.size - 1)] = byte
+  @end += 1
+}
+
+// Returns none if that byte hasn't come yet, or has been overwritten.
+pub inline fn Window.get(self, position: Int) -> u8? {
+  if not (0 <= position < @end and @end - position <= @ring.size) { return none }
+  @ring[position & (@ring.size - 1)]
+}
+
+test "it holds just the latest bytes" (bytes: List<u8>) {
+  var window = Window(4)
+  for byte in bytes { window.push(byte) }
+  for position in -2..bytes.size + 2 {
+    expected = if position >= bytes.size - 4 { bytes.get(position) } else { none }
+    expect window.get(position) == expected
+  }
+}
