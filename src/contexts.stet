@@ -55,10 +55,16 @@ pub fn Contexts.hashes(self) -> [u64; context_count] {
   keys[Int(Model.word_pair)] = hash(word_or_gap, @previous_word)
 
   // Both of these go by the byte above. One adds its neighbors, and the other its column.
-  above = u64(@lines.above * 2 + Int(@lines.is_repeating))
-  keys[Int(Model.above)] = above | (u64(@lines.above_right) << 16) | (u64(@recent_byte(0)) << 32)
+  above = cell(@lines.above) * 2 + u64(@lines.repeats & 1)
+  keys[Int(Model.neighbors)] =
+    above | (cell(@lines.above_right) << 16) | (u64(@recent_byte(0)) << 32)
   keys[Int(Model.column)] = above | (u64(min(@lines.column, max_column)) << 16)
 
   for model, edit key in keys { key = hash(key, u64(model)) }
   keys
+}
+
+// Gives a missing byte a number of its own.
+inline fn cell(byte: u8?) -> u64 {
+  if byte is some(value) { u64(value) } else { 256 }
 }

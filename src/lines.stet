@@ -1,37 +1,35 @@
 // Finds what's above the next byte, in the previous line. Columns count bytes.
 import ./window { Window }
 
-// Stands for the byte in a column that the previous line doesn't reach.
-pub const nothing = 256
-pub type Cell = Int where 0 <= it <= nothing
-
 pub type Lines {
   start: Size = 0,
   previous_start: Size = 0,
   pub readonly column: Size = 0,
-  pub readonly above: Cell = nothing,
-  pub readonly above_right: Cell = nothing,
 
-  // Whether the last byte was the same as the one above it.
-  pub readonly is_repeating: Bool = false,
+  // These are none where the previous line doesn't reach.
+  pub readonly above: u8? = none,
+  pub readonly above_right: u8? = none,
+
+  // A bit for each recent byte, latest lowest, which is 1 if it was the same as the one above it.
+  pub readonly repeats: u8 = 0,
 }
 
 pub fn Lines.new() -> Lines { Lines {} }
 
 // Moves past `byte`, which has just been pushed to the window.
 pub fn Lines.advance(edit self, byte: u8, window: Window) {
-  @is_repeating = @above == Int(byte)
+  @repeats = (@repeats <<% 1) | u8(@above == byte)
   if byte == '\n' {
     @previous_start = @start
     @start = window.end
   }
 
   @column = window.end - @start
-  @above = @cell(@column, window)
-  @above_right = @cell(@column + 1, window)
+  @above = @in_previous_line(@column, window)
+  @above_right = @in_previous_line(@column + 1, window)
 }
 
-inline fn Lines.cell(self, column: Int, window: Window) -> Cell {
+inline fn Lines.in_previous_line(self, column: Int, window: Window) -> u8? {
   position = @previous_start + column
-  if position < @start and window.get(position) is some(byte) { Int(byte) } else { nothing }
+  if position < @start { window.get(position) } else { none }
 }

@@ -16,16 +16,16 @@ test "the bytes above are those that splitting the text into lines finds" (picks
 
   lines = lines_after(text)
   expect lines.column == column
-  expect lines.above == (previous.get(column).map(byte => Int(byte)) else nothing)
-  expect lines.above_right == (previous.get(column + 1).map(byte => Int(byte)) else nothing)
+  expect lines.above == previous.get(column)
+  expect lines.above_right == previous.get(column + 1)
 }
 
 test "it notices when a line is repeating the one above" {
-  expect lines_after("abc\nxb").is_repeating
-  expect not lines_after("abc\nax").is_repeating
+  expect lines_after("abc\nxb").repeats == 0b01
+  expect lines_after("abc\nax").repeats == 0b10
 }
 
 test "there's nothing above once the previous line has left the window" {
-  expect lines_after("abcdefg\nab", capacity: 8).above == Int(u8('c'))
-  expect lines_after("abcdefgh\nab", capacity: 8).above == nothing
+  expect lines_after("abcdefg\nab", capacity: 8).above == 'c'
+  expect lines_after("abcdefgh\nab", capacity: 8).above is none
 }

@@ -4,21 +4,33 @@
 // three places are compared with the window, and one that's longer than the current match replaces
 // it. The longer keys find a long match that a more recent short one would hide.
 import ./cache { BucketCount, Cache, hash }
+import ./guess { Kind }
 import ./window { Window }
 
-pub const min_length = 5
-pub const max_length = 512
-pub type Length = Int where 0 <= it <= max_length
+const min_length = 5
+const max_length = 512
+type Length = Int where 0 <= it <= max_length
 
 // A match outlives a few wrong bytes, since a copy often goes on after a small change. They're
 // forgiven once it has been right `trusted_length` times in a row.
 const max_misses = 8
 const trusted_length = 16
 
-pub data Match {
+data Match {
   next: Size,      // The position of the byte that it expects.
   length: Length,  // How many bytes before that are the same as the latest ones.
   misses: u8 = 0,
+}
+
+// Sorts matches by their length, more finely where they're short, and then by their misses.
+fn Match.kind(self) -> Kind {
+  grade = match @length {
+    0..=7 => @length
+    8..=15 => 4 + @length / 2
+    else => min(7 + @length.bit_width(), 15)
+  }
+
+  grade * 4 + min(@misses, 3)
 }
 
 const key_count = 3
@@ -28,7 +40,9 @@ pub type Matcher {
   index: Cache<u32, 8>,
   recent: [u64; 3] = [0; 3],  // The last 24 bytes, with the latest in the first item's lowest bits.
   keys: [u64; key_count] = [0; key_count],
-  pub readonly best: Match? = none,
+  best: Match? = none,
+  pub readonly expected: u8? = none,
+  pub readonly kind: Kind = 0,
 }
 
 pub fn Matcher.new(bucket_count: BucketCount) -> Matcher {
@@ -75,6 +89,13 @@ pub fn Matcher.search(edit self, window: Window) {
     slot = @index.look_up(key)
     distance = here -% replace(edit @index.value(slot), here)
     if distance > 0 { @consider(window.end - Int(distance), window) }
+  }
+
+  if @best is some(found) {
+    @expected = window.get(found.next)
+    @kind = found.kind()
+  } else {
+    @expected = none
   }
 }
 

@@ -12,15 +12,21 @@ pub type Memory = Int where min_memory <= it <= max_memory
 // What's set aside for the mixer's weights and the estimates, whose sizes never change.
 pub const fixed_bytes = 96 << 10
 
-pub data Plan { window_bytes: Size, context_buckets: BucketCount }
+pub data Plan { window_bytes: Size, match_buckets: BucketCount, context_buckets: BucketCount }
+
+spec fn Plan.total_bytes(self) -> Int {
+  fixed_bytes + @window_bytes + (@match_buckets + @context_buckets) * 64
+}
 
 pub fn plan(memory: Memory) -> Plan {
   // The tables fit, and leave less than one bucket unused.
-  claim memory - 64 < fixed_bytes + result.window_bytes + result.context_buckets * 64 <= memory
+  claim memory - 64 < result.total_bytes() <= memory
 
   // The window is the largest power of two that takes no more than a sixth.
   window_bytes = min(1 << ((memory / 6).bit_width() - 1), max_window_bytes)
-  Plan { window_bytes, context_buckets: (memory - fixed_bytes - window_bytes) / bucket_bytes }
+  buckets = (memory - fixed_bytes - window_bytes) / bucket_bytes
+  match_buckets = buckets / 7
+  Plan { window_bytes, match_buckets, context_buckets: buckets - match_buckets }
 }
 
 // Writes a size as the command line takes it, in the largest unit that keeps it exact.

@@ -1,6 +1,7 @@
 // The models, in the order of the mixer's inputs.
 
 pub table Model | title: Str {
+  // These predict from what followed the same context before.
   order_0       | "order 0"
   order_1       | "order 1"
   order_2       | "order 2"
@@ -10,12 +11,17 @@ pub table Model | title: Str {
   order_6       | "order 6"
   word          | "word"
   word_pair     | "word pair"
-  above         | "above"
+  neighbors     | "neighbors"
   column        | "column"
-  bias          | "bias"  // A constant, by which the mixer can lean toward one bit.
+
+  // These guess that the next byte is a copy of an earlier one.
+  above         | "byte above"
+  longest_match | "match"
+
+  // This is a constant, by which the mixer can lean toward one bit.
+  bias          | "bias"
 }
 
-// The models at the start of the list predict from what followed the same context before.
 pub const context_count = 11
 
-expect context_count == Int(Model.bias)
+expect context_count == Int(Model.above)

@@ -3,8 +3,9 @@
 import ./cache { Cache, Slot, hash }
 import ./contexts { Contexts }
 import ./estimate { Estimate }
+import ./guess { Guesser, PartialByte, bits_done }
 import ./history { History }
-import ./lines { nothing }
+import ./matcher { Matcher }
 import ./memory { Memory }
 import ./mixer { Inputs, Mixer, Selection }
 import ./models { Model, context_count }
@@ -15,14 +16,16 @@ import ./probability { Bit, Probability, certainty }
 type Tree = [History; 17]
 const trees_per_bucket = 3
 
-// The bits so far of a byte or of half a byte, after a leading 1.
-type PartialByte = Int where 1 <= it < 256
+// The bits so far of half a byte, after a leading 1.
 type Node = Int where 1 <= it < 16
 
 pub type Predictor {
   contexts: Contexts,
   trees: Cache<Tree, trees_per_bucket>,
   estimates: Box<[[Estimate; 256]; context_count]>,  // What each history means to each model.
+  matcher: Matcher,
+  match_guesser: Guesser = Guesser(),
+  above_guesser: Guesser = Guesser(),
   mixer: Mixer,
 
   // These describe the next bit.
@@ -53,6 +56,7 @@ pub fn Predictor.new(size: Memory) -> Predictor {
     contexts: Contexts(plan.window_bytes),
     trees: Cache<Tree, trees_per_bucket>(plan.context_buckets, [history.unseen; 17]),
     estimates: Box.of([first_estimates; context_count]),
+    matcher: Matcher(plan.match_buckets),
     mixer: Mixer(),
   }
 
@@ -71,6 +75,9 @@ pub fn Predictor.update(edit self, bit: Bit) {
     seen = history.after(seen, bit)
   }
 
+  @above_guesser.learn(bit)
+  @match_guesser.learn(bit)
+
   @advance(bit)
   @predict()
 }
@@ -79,8 +86,11 @@ inline fn Predictor.advance(edit self, bit: Bit) {
   partial = @partial * 2 + bit
   node = @node * 2 + bit
   if partial >= 256 {
-    @contexts.push(u8(partial - 256))
+    byte = u8(partial - 256)
+    @contexts.push(byte)
+    @matcher.advance(byte, @contexts.window)
     @start_byte()
+    @matcher.search(@contexts.window)
   } else if node >= 16 {
     @partial = partial
     for edit key in @hashes { key = hash(key, u64(partial)) }
@@ -112,22 +122,32 @@ inline fn Predictor.predict(edit self) {
     if Int(Model.order_1) <= model <= Int(Model.order_6) { orders_seen += Int(is_seen) }
   }
 
+  lines = @contexts.lines
+  above_kind = Int(lines.repeats & 7) * 8 + bits_done(@partial)
+  @inputs[Int(Model.above)] = @above_guesser.predict(lines.above, above_kind, @partial)
+
+  @inputs[Int(Model.longest_match)] =
+    @match_guesser.predict(@matcher.expected, @matcher.kind, @partial)
+
   @selection = @select_rows(orders_seen)
   @probability = @mixer.predict(@inputs, @selection)
 }
 
 // Chooses the mixer's rows. Each way of choosing has its own range of them.
 inline fn Predictor.select_rows(self, orders_seen: Int) -> Selection {
-  bits_done = @partial.bit_width() - 1
-  lines = @contexts.lines
-  is_like_above = lines.above != nothing and (256 + lines.above) >> (8 - bits_done) == @partial
-  likeness = if is_like_above { 1 + Int(lines.is_repeating) } else { 0 }
+  match_strength = if @match_guesser.has_opinion() { 1 + @matcher.kind / 8 } else { 0 }
+  above_strength = if @above_guesser.has_opinion() {
+    1 + Int(@contexts.lines.repeats & 1)
+  } else {
+    0
+  }
+
   [
     0,
     @partial,
     256 + Int(@contexts.recent_byte(0)),
     512 + Int(@contexts.recent_byte(1)),
-    768 + orders_seen,
-    832 + (likeness * 8 + bits_done) * 7 + orders_seen,
+    768 + match_strength * 7 + orders_seen,
+    832 + (above_strength * 8 + bits_done(@partial)) * 7 + orders_seen,
   ]
 }

@@ -45,13 +45,19 @@ test "all that it holds fits in the chosen memory, before and after its table fi
 }
 
 test "it learns that each line is mostly a copy of the one above" {
-  // One random byte changes in every four, so the preceding bytes are a poor guide.
+  // One random byte changes in every two, so no match is long enough to help.
   var line = noise(40).map(byte => byte | 128), text = List<u8>()
-  for count, byte in noise(2000, seed: 2) {
-    line[count % 10 * 4 + Int(byte) % 4] = byte | 128
-    if count % 10 == 9 { text.extend(line + ['\n']) }
+  for count, byte in noise(4000, seed: 2) {
+    line[count % 20 * 2 + Int(byte) % 2] = byte | 128
+    if count % 20 == 19 { text.extend(line + ['\n']) }
   }
 
   var with_lines = Predictor(1 << 20), without_lines = Predictor(1 << 20)
   expect with_lines.cost(text) < 0.8 * without_lines.cost(text.replace("\n", " "))
+}
+
+test "a second copy of noise is almost free, even when the contexts have been forgotten" {
+  var predictor = Predictor(min_memory)
+  _ = predictor.cost(noise(3000))
+  expect predictor.cost(noise(3000)) < 0.5
 }
