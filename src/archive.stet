@@ -7,25 +7,34 @@ import ./framing { BadArchive, BlockHeader, BlockSize, max_block_size }
 import ./memory { Memory }
 import ./predictor { Predictor }
 import ./probability { Bit }
+import ./report { Report }
 
+pub data Sizes { file: Int, archive: Int }
+
+// Records each prediction in `report`, if there is one.
 pub fn compress<E>(
   size: Memory,
+  edit report: Report?,
   read: fn(Size) -> List<u8> fails E,
   write: fn([u8]) fails E,
   block_size: BlockSize = max_block_size,
-) {
+) -> Sizes {
   require block_size > 0
 
   write(framing.encode_header(size))
   var predictor = Predictor(size), checksum = u32(0)
+  var sizes = Sizes { file: 0, archive: framing.header_size }
   loop {
     block = read(block_size)
     checksum = crc32(checksum, block)
-    coded = encode_block(edit predictor, block)
+    coded = encode_block(edit predictor, edit report, block)
     payload = if coded.size < block.size { coded[..] } else { block[..] }
     write(BlockHeader { size: block.size, payload_size: payload.size, checksum }.encode())
     write(payload)
-    if block.is_empty() { return }
+
+    sizes.file += block.size
+    sizes.archive += framing.block_header_size + payload.size
+    if block.is_empty() { return sizes }
   }
 }
 
@@ -53,9 +62,10 @@ pub fn decompress<E>(limit: Memory, read: fn(Size) -> List<u8> fails E, write: f
   if not read(1).is_empty() { fail BadArchive.trailing_bytes }
 }
 
-fn encode_block(edit predictor: Predictor, block: [u8]) -> List<u8> {
+fn encode_block(edit predictor: Predictor, edit report: Report?, block: [u8]) -> List<u8> {
   var encoder = Encoder()
   for_each_bit(block, bit => {
+    if edit report is some(accounts) { accounts.record(predictor, bit) }
     encoder.encode(bit, predictor.probability)
     predictor.update(bit)
   })

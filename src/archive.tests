@@ -10,8 +10,15 @@ fn Source.read(edit self, count: Size) -> List<u8> {
 }
 
 fn pack(file: [u8], block_size: BlockSize = max_block_size, size: Memory = min_memory) -> List<u8> {
-  var source = Source { rest: file }, packed = List<u8>()
-  compress(size, count => source.read(count), bytes => packed.extend(bytes), block_size)
+  var source = Source { rest: file }, packed = List<u8>(), report: Report? = none
+  sizes = compress(
+    size,
+    edit report,
+    count => source.read(count),
+    bytes => packed.extend(bytes),
+    block_size,
+  )
+  expect sizes == Sizes { file: file.size, archive: packed.size }
   packed
 }
 

@@ -6,6 +6,7 @@ import system
 import ./archive
 import ./framing { BadArchive }
 import ./memory { Memory, max_memory }
+import ./report { Report }
 
 // A slow, strong compressor. INPUT and OUTPUT can be - for standard input and output.
 type Command =
@@ -16,7 +17,8 @@ data Compress {
   input: cli.FileOrDash,
   output: cli.FileOrDash,
   memory: MemoryOption = MemoryOption { size: 256 << 20 },  // the size of the tables, 256K to 64G
-  force: Bool,                                              // replace OUTPUT if it exists
+  report: Bool,  // show each model's contribution, on standard error
+  force: Bool,  // replace OUTPUT if it exists
 }
 
 data Decompress {
@@ -30,7 +32,11 @@ data Decompress {
 Command is cli.Cli
 
 Compress is cli.Cli {
-  input as "INPUT", output as "OUTPUT", memory as "-m --memory SIZE", force as "-f --force"
+  input as "INPUT",
+  output as "OUTPUT",
+  memory as "-m --memory SIZE",
+  report as "-r --report",
+  force as "-f --force"
 }
 
 Decompress is cli.Cli {
@@ -74,9 +80,19 @@ fn read_up_to(edit reader: io.Reader, count: Size) -> List<u8> {
 fn compress(options: Compress) {
   var reader = io.reader_or_stdin(options.input.path())
   check_output(options.input.path(), options.output.path(), options.force)
+
+  var accounts: Report? = if options.report { Report() } else { none }
+  var sizes = archive.Sizes { file: 0, archive: 0 }
   io.save_or_print(options.output.path(), write => {
-    archive.compress(options.memory.size, count => read_up_to(edit reader, count), write)
+    sizes = archive.compress(
+      options.memory.size,
+      edit accounts,
+      count => read_up_to(edit reader, count),
+      write,
+    )
   })
+
+  if accounts is some(finished) { io.print_error(finished.text(sizes.file, sizes.archive)) }
 }
 
 fn decompress(options: Decompress) {

@@ -2,6 +2,7 @@
 import server/scenarios {
   CommandResult, check_all_or_nothing, read_file, read_file_bytes, run_command, write_file,
 }
+import ./models { Model }
 
 // This is long enough to repay the 40 bytes of headers.
 const poem = "The rain in Spain\nstays mainly in the plain.\n".repeat(4)
@@ -87,5 +88,22 @@ test "whatever fails, the output is the old one or the whole new one" with scena
   with_tool(() => {
     write_file("old", "replace me")
     check_all_or_nothing(command)
+  })
+}
+
+test "the report names every model, and doesn't change the archive" with scenarios {
+  with_tool(() => {
+    result = run_command("compress poem reported.cmc -m 256K --report")
+    expect result.exit_code == 0 and result.stdout == ""
+    expect Model.all.all(model => result.stderr.contains("\n{model.title} "))
+    expect result.stderr.ends_with("\n180 bytes became {bytes_of("poem.cmc").size}.\n")
+    expect bytes_of("reported.cmc") == bytes_of("poem.cmc")
+  })
+}
+
+test "an empty file has a report too" with scenarios {
+  with_tool(() => {
+    report = run_command("compress - empty.cmc -m 256K -r").stderr
+    expect report.ends_with("\n0 bytes became 28.\n") and not report.contains("NaN")
   })
 }

@@ -7,7 +7,7 @@ import ./guess { Guesser, PartialByte, bits_done }
 import ./history { History }
 import ./matcher { Matcher }
 import ./memory { Memory }
-import ./mixer { Inputs, Mixer, Selection }
+import ./mixer { Inputs, Mixer, Selection, Vote }
 import ./models { Model, context_count }
 import ./probability { Bit, Probability, certainty }
 
@@ -33,7 +33,7 @@ pub type Predictor {
   node: Node = 1,
   hashes: [u64; context_count] = [0; context_count],
   slots: [Slot; context_count] = [Slot.first(); context_count],
-  inputs: Inputs = [0; mixer.lanes],
+  pub readonly inputs: Inputs = [0; mixer.lanes],
   selection: Selection = [0; mixer.selected_rows],
   pub readonly probability: Probability = certainty / 2,
 }
@@ -65,6 +65,9 @@ pub fn Predictor.new(size: Memory) -> Predictor {
   predictor.predict()
   predictor
 }
+
+// Returns each model's part of the next bit's log-odds.
+pub fn Predictor.votes(self) -> [Vote; mixer.lanes] { @mixer.votes(@inputs, @selection) }
 
 // Learns from the bit that really came, and predicts the next.
 pub fn Predictor.update(edit self, bit: Bit) {
