@@ -50,7 +50,41 @@ inline fn Cache.bucket_of<T: Plain, ways>(self, hash: u64) -> Size {
   (Int(hash >> 32) * @buckets.size) >> 32
 }
 
+spec fn Bucket.holds<T: Plain, ways>(self, way: Int, check: u16) -> Bool {
+  0 <= way < ways and @uses[way] > 0 and @checks[way] == check
+}
+
+spec fn Bucket.has<T: Plain, ways>(self, check: u16) -> Bool {
+  any way in 0..ways { @holds(way, check) }
+}
+
 inline fn Bucket.look_up<T: Plain, ways>(edit self, check: u16, blank: T) -> Size {
+  claim result < ways and @checks[result] == check and @uses[result] > 0
+
+  // An entry that's there is found, keeps its value, and has this use counted.
+  claim if (old self).has(check) {
+    (old self).holds(result, check)
+      and identical(@values[result], old @values[result])
+      and @uses[result] == min(old @uses[result] + 1, 65_535)
+  }
+
+  // Otherwise the new entry takes the place of one that's used no more than any other. So a free
+  // place is always taken first.
+  claim if not (old self).has(check) {
+    @uses[result] == 1
+      and identical(@values[result], blank)
+      and every way in 0..ways { (old @uses)[result] <= (old @uses)[way] }
+  }
+
+  // No other entry is lost or changed.
+  claim every way in 0..ways {
+    if way != result {
+      @checks[way] == (old @checks)[way]
+        and @uses[way] == (old @uses)[way]
+        and identical(@values[way], (old @values)[way])
+    }
+  }
+
   for way in 0..ways {
     if @checks[way] == check and @uses[way] > 0 {
       if @uses[way] < max_uses { @uses[way] += 1 }

@@ -13,8 +13,6 @@
 //             and otherwise those bytes themselves
 //
 // An empty block ends the archive. The coder starts again in each block, but the models don't.
-must not panic
-
 import crc { crc32 }
 import ./memory { Memory }
 
@@ -45,6 +43,8 @@ pub fn encode_header(size: Memory) -> List<u8> {
 
 // Returns the memory size.
 pub fn decode_header(bytes: [u8]) -> Memory fails BadArchive {
+  claim never panics
+
   if not bytes.starts_with(magic) { fail :not_an_archive }
   if bytes.size < header_size { fail :truncated }
   if bytes[3] != version { fail :unknown_version }
@@ -64,9 +64,14 @@ pub fn BlockHeader.encode(self) -> List<u8> {
 }
 
 pub fn BlockHeader.decode(bytes: [u8]) -> BlockHeader fails BadArchive {
+  claim never panics
+
   if bytes.size < block_header_size { fail :truncated }
   size = Int(bytes.load_le32(0))
   payload_size = Int(bytes.load_le32(4))
   if not (payload_size <= size <= max_block_size) { fail :damaged }
   BlockHeader { size, payload_size, checksum: bytes.load_le32(8) }
 }
+
+// The decoder plans its tables with the very size that the encoder used.
+pub proof fn header_reads_back(size: Memory) { claim decode_header(encode_header(size)) == size }

@@ -14,11 +14,7 @@ pub const max_logit = 3071
 pub type Logit = i32 where -max_logit <= it <= max_logit
 
 // Turns log-odds into a probability.
-pub inline fn squash(logit: Logit) -> Probability {
-  claim 0 < result < 65_536
-
-  Int(squashed[Int(logit) + max_logit])
-}
+pub inline fn squash(logit: Logit) -> Probability { Int(squashed[Int(logit) + max_logit]) }
 
 // Turns a probability into log-odds, going by its top 12 bits.
 pub inline fn stretch(probability: u16) -> Logit { stretched[probability >> 4] }
