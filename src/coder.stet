@@ -1,5 +1,7 @@
 // A binary arithmetic coder. Each bit narrows an interval of numbers in proportion to its
 // probability, and the output is the digits of a number in the final interval.
+part coder_proof
+
 import ./probability { Bit, Probability, certainty }
 
 // The next four bytes of the output, as a number.
@@ -47,8 +49,26 @@ pub type Encoder { interval: Interval, output: List<u8> }
 pub fn Encoder.new() -> Encoder { Encoder { interval: Interval {}, output: [] } }
 
 pub inline fn Encoder.encode(edit self, bit: Bit, probability: Probability) {
+  claim @interval == (old @interval).narrowed(bit, probability).renormalized()
+  claim @output.size
+    == old @output.size + (old @interval).narrowed(bit, probability).settled_bytes()
+
+  // Whatever the output goes on to be, it has a code that means this bit.
+  claim every stream: [u8] {
+    if leads_to(@output, @interval, stream) {
+      leads_to(old @output, (old @interval).narrowed(bit, probability), stream)
+    }
+  }
+
   var interval = @interval.narrowed(bit, probability)
+  spec narrowed = interval
   while interval.is_settled() {
+    invariant interval.renormalized() == narrowed.renormalized()
+    invariant @output.size + interval.settled_bytes() == old @output.size + narrowed.settled_bytes()
+    invariant every stream: [u8] {
+      if leads_to(@output, interval, stream) { leads_to(old @output, narrowed, stream) }
+    }
+
     @output.push(u8(interval.low / top_byte))
     interval = interval.shifted()
   }
@@ -57,6 +77,10 @@ pub inline fn Encoder.encode(edit self, bit: Bit, probability: Probability) {
 }
 
 pub fn Encoder.finish(take self) -> List<u8> {
+  claim leads_to(old @output, old @interval, result)
+  claim result.size == old @output.size + 4
+    and code_at(result, old @output.size) == old @interval.low
+
   var output = take @output
   output.put_be32(u32(@interval.low))
   output
@@ -67,6 +91,7 @@ pub data BadCode {}
 
 pub type Decoder { interval: Interval, code: Code, input: [u8], position: Size }
   claim not @interval.is_settled()
+  claim 4 <= @position <= @input.size and @code == code_at(@input, @position - 4)
 
 pub fn Decoder.new(input: [u8]) -> Decoder {
   code = input.be32(0) else fail BadCode {}
@@ -74,9 +99,23 @@ pub fn Decoder.new(input: [u8]) -> Decoder {
 }
 
 pub inline fn Decoder.decode(edit self, probability: Probability) -> Bit {
+  spec expected = Int(old @code <= (old @interval).split(probability))
+  spec narrowed = (old @interval).narrowed(expected, probability)
+  claim @input == old @input
+  claim succeeds == (old @position + narrowed.settled_bytes() <= @input.size)
+  claim if succeeds {
+    result == expected
+      and @interval == narrowed.renormalized()
+      and @position == old @position + narrowed.settled_bytes()
+  }
+
   bit: Bit = Int(@code <= @interval.split(probability))
   var interval = @interval.narrowed(bit, probability)
   while interval.is_settled() {
+    invariant interval.renormalized() == narrowed.renormalized()
+    invariant @position + interval.settled_bytes() == old @position + narrowed.settled_bytes()
+    invariant 4 <= @position <= @input.size and @code == code_at(@input, @position - 4)
+
     @code = shift(@code, @input.get(@position) else fail BadCode {})
     @position += 1
     interval = interval.shifted()

@@ -1,7 +1,5 @@
 import random
 
-data Step { bit: Bit, probability: Probability }
-
 fn encode_all(steps: [Step]) -> List<u8> {
   var encoder = Encoder()
   for step in steps { encoder.encode(step.bit, step.probability) }

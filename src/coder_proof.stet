@@ -1,0 +1,57 @@
+// Proves that decoding undoes encoding. Nothing here is part of the built program.
+part of coder
+
+pub data Step { bit: Bit, probability: Probability }
+
+// For any bits and probabilities: if `stream` is what the encoder writes, then the decoder, given
+// the same probabilities, accepts it and returns the same bits.
+pub fn round_trips(steps: [Step], stream: [u8]) -> Bool {
+  claim result
+  claim never panics
+
+  var encoder = Encoder()
+  var decoder = Decoder(stream) catch _ { return stream.size < 4 }
+  var agrees = true
+  for step in steps {
+    invariant decoder.input == stream
+    invariant if leads_to(encoder.output, encoder.interval, stream) {
+      agrees
+        and decoder.interval == encoder.interval
+        and decoder.position == encoder.output.size + 4
+    }
+
+    encoder.encode(step.bit, step.probability)
+    decoded: Bit? = some(decoder.decode(step.probability)) catch _ { none }
+    if decoded != step.bit { agrees = false }
+  }
+
+  decoder.finish() catch _ { agrees = false }
+  encoder.finish() != stream or agrees
+}
+
+// Whether an encoder in this state could go on to write `stream`.
+spec fn leads_to(output: [u8], interval: Interval, stream: [u8]) -> Bool {
+  output.size + 4 <= stream.size
+    and (every at in 0..output.size { stream[at] == output[at] })
+    and interval.low <= code_at(stream, output.size) <= interval.high
+}
+
+spec fn code_at(stream: [u8], at: Int) -> Int {
+  require 0 <= at <= stream.size - 4
+
+  ((Int(stream[at]) * 256 + stream[at + 1]) * 256 + stream[at + 2]) * 256 + stream[at + 3]
+}
+
+// The interval once its settled bytes have been shifted out.
+spec fn Interval.renormalized(self) -> Interval {
+  decreases (1 << 32) - (@high - @low)
+
+  if @is_settled() { @shifted().renormalized() } else { self }
+}
+
+spec fn Interval.settled_bytes(self) -> Int {
+  decreases (1 << 32) - (@high - @low)
+  claim result >= 0
+
+  if @is_settled() { 1 + @shifted().settled_bytes() } else { 0 }
+}
