@@ -2,7 +2,9 @@
 import cli
 import io
 import settings
+import sockets
 import system
+import tasks
 import ./archive
 import ./framing { BadArchive }
 import ./memory { Memory, max_memory }
@@ -71,6 +73,9 @@ fn check_output(input: Path?, output: Path?, force: Bool) {
 
 // Returns the next `count` bytes, or fewer at the end of the input.
 fn read_up_to(edit reader: io.Reader, count: Size) -> List<u8> {
+  // This is where a long run notices a signal.
+  if not tasks.yield_now() { fail io.Error { path: reader.name, reason: :canceled } }
+
   _ = reader.fill(count)
   bytes = copy reader.buffered().first_items(count)
   reader.skip(bytes.size)
@@ -103,20 +108,17 @@ fn decompress(options: Decompress) {
   })
 }
 
-fn run(command: Command) {
-  match command {
-    :compress(options) => compress(options)
-    :decompress(options) => decompress(options)
-  }
-}
-
 fn complain(exit_code: u8, message: Str) -> u8 {
   io.report(exit_code, "cmc: {system.unquoted_line(message)}")
 }
 
-fn main() -> u8 {
-  command = cli.read<Command>("cmc") catch e { return cli.report(e) }
-  run(command) catch failure {
+fn run(command: Command) -> u8 {
+  {
+    match command {
+      :compress(options) => compress(options)
+      :decompress(options) => decompress(options)
+    }
+  } catch failure {
     return match failure {
       BadArchive(problem) => complain(1, problem.message)
       archive.NeedsMemory(needed) => {
@@ -128,4 +130,13 @@ fn main() -> u8 {
   }
 
   0
+}
+
+fn main() -> u8 {
+  command = cli.read<Command>("cmc") catch e { return cli.report(e) }
+
+  // A run can take minutes, so Ctrl-C is common, and shouldn't leave a half-written file behind.
+  (exit_code, received) = sockets.until_signal([:int, :term, :hup], 5s, () => run(command))
+  if received is some(signal) { Signals.exit_with_signal(signal) }
+  exit_code
 }

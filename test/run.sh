@@ -16,3 +16,10 @@ head -c 100 numbers.cmc | "$PROGRAM" decompress - partial 2> message || code=$?
 test "$code" = 1
 grep -q 'the archive is incomplete' message
 test ! -e partial
+
+# A run that's stopped leaves nothing behind. Its input never ends, so it can't finish first.
+mkdir stopped
+code=0
+yes | timeout --preserve-status 2 "$PROGRAM" compress - stopped/out -m 1M 2> message || code=$?
+test "$code" = 143
+test -z "$(ls -A stopped)"
