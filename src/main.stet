@@ -82,29 +82,36 @@ fn read_up_to(edit reader: io.Reader, count: Size) -> List<u8> {
   bytes
 }
 
-fn compress(options: Compress) {
-  var reader = io.reader_or_stdin(options.input.path())
-  check_output(options.input.path(), options.output.path(), options.force)
+// Runs `fill` on the input. An output file gets all that it writes, or is left as it was.
+fn convert<E>(
+  input: Path?,
+  output: Path?,
+  force: Bool,
+  fill: fn(fn(Size) -> List<u8> fails io.Error, fn([u8]) fails io.Error) fails E | io.Error,
+) {
+  var reader = io.reader_or_stdin(input)
+  check_output(input, output, force)
+  io.save_or_print(output, write => {
+    fill(count => read_up_to(edit reader, count), write)
 
+    // That may have taken minutes, in which another run could have taken the name.
+    check_output(input, output, force)
+  })
+}
+
+fn compress(options: Compress) {
   var accounts: Report? = if options.report { Report() } else { none }
   var sizes = archive.Sizes { file: 0, archive: 0 }
-  io.save_or_print(options.output.path(), write => {
-    sizes = archive.compress(
-      options.memory.size,
-      edit accounts,
-      count => read_up_to(edit reader, count),
-      write,
-    )
+  convert(options.input.path(), options.output.path(), options.force, (read, write) => {
+    sizes = archive.compress(options.memory.size, edit accounts, read, write)
   })
 
   if accounts is some(finished) { io.print_error(finished.text(sizes.file, sizes.archive)) }
 }
 
 fn decompress(options: Decompress) {
-  var reader = io.reader_or_stdin(options.input.path())
-  check_output(options.input.path(), options.output.path(), options.force)
-  io.save_or_print(options.output.path(), write => {
-    archive.decompress(options.max_memory.size, count => read_up_to(edit reader, count), write)
+  convert(options.input.path(), options.output.path(), options.force, (read, write) => {
+    archive.decompress(options.max_memory.size, read, write)
   })
 }
 

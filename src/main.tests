@@ -1,6 +1,8 @@
 // These tests run the real main on a simulated machine.
+import tasks
 import server/scenarios {
-  CommandResult, check_all_or_nothing, read_file, read_file_bytes, run_command, write_file,
+  CommandResult, check_all_or_nothing, read_file, read_file_bytes, run_command, start_command,
+  write_file,
 }
 import ./models { Model }
 
@@ -105,5 +107,16 @@ test "an empty file has a report too" with scenarios {
   with_tool(() => {
     report = run_command("compress - empty.cmc -m 256K -r").stderr
     expect report.ends_with("\n0 bytes became 28.\n") and not report.contains("NaN")
+  })
+}
+
+test "a file that appears during a run isn't replaced" with scenarios {
+  with_tool(() => {
+    slow = start_command("compress - out -m 256K")
+    _ = tasks.sleep(1s)
+    expect run_command("compress poem out -m 256K") == CommandResult {}
+    slow.close_input()
+    expect slow.wait_for_exit(1m) == 2
+    expect bytes_of("out") == bytes_of("poem.cmc")
   })
 }
