@@ -102,3 +102,22 @@ test "the caller can limit the memory that an archive asks for" {
   expect unpack(packed, limit: 300_000) == "abc".bytes
   expect unpack(packed, limit: 299_999) fails NeedsMemory { size: 300_000 }
 }
+
+test "a made-up payload is refused" (payload: List<u8>, extra: u8) {
+  header = BlockHeader { size: payload.size + 1 + extra, payload_size: payload.size, checksum: 1 }
+  expect unpack(concat([
+    framing.encode_header(min_memory),
+    header.encode(),
+    payload,
+  ])) fails BadArchive(:damaged)
+}
+
+// A round trip can't notice a change to the predictions, but it would make every saved archive
+// unreadable. If the change is meant, raise the version in framing.stet. test/run.sh expects the
+// same archive from the built program, whose vector code the tests don't run.
+test "the format hasn't changed" {
+  var text = ""
+  for line in 1..=3000 { text.add("line {line} of the Table, {line * line % 977}\n") }
+  packed = pack(text)
+  expect packed.size == 4033 and crc32(0, packed) == 0x2b1d286e
+}

@@ -23,3 +23,7 @@ code=0
 yes | timeout --preserve-status 2 "$PROGRAM" compress - stopped/out -m 1M 2> message || code=$?
 test "$code" = 143
 test -z "$(ls -A stopped)"
+
+# This is the archive that archive.tests pins, where the mixer runs without vector instructions.
+seq 1 3000 | awk '{ print "line " $1 " of the Table, " $1 * $1 % 977 }' > table
+test "$("$PROGRAM" compress table - -m 256K | cksum)" = "1796629511 4033"
