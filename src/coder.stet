@@ -65,6 +65,8 @@ pub inline fn Encoder.encode(edit self, bit: Bit, probability: Probability) {
   while interval.is_settled() {
     invariant interval.renormalized() == narrowed.renormalized()
     invariant @output.size + interval.settled_bytes() == old @output.size + narrowed.settled_bytes()
+
+    // Writing a settled byte rules no stream in that the narrowed interval had ruled out.
     invariant every stream: [u8] {
       if leads_to(@output, interval, stream) { leads_to(old @output, narrowed, stream) }
     }
@@ -114,7 +116,6 @@ pub inline fn Decoder.decode(edit self, probability: Probability) -> Bit {
   while interval.is_settled() {
     invariant interval.renormalized() == narrowed.renormalized()
     invariant @position + interval.settled_bytes() == old @position + narrowed.settled_bytes()
-    invariant 4 <= @position <= @input.size and @code == code_at(@input, @position - 4)
 
     @code = shift(@code, @input.get(@position) else fail BadCode {})
     @position += 1

@@ -13,7 +13,6 @@ pub fn round_trips(steps: [Step], stream: [u8]) -> Bool {
   var decoder = Decoder(stream) catch _ { return stream.size < 4 }
   var agrees = true
   for step in steps {
-    invariant decoder.input == stream
     invariant if leads_to(encoder.output, encoder.interval, stream) {
       agrees
         and decoder.interval == encoder.interval
