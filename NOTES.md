@@ -17,3 +17,21 @@
 5. A damaged or incomplete archive is refused, and is never passed off as my file.
 6. A run that fails leaves my files as they were.
 7. The report adds up to what was really saved, and asking for it doesn't change the archive.
+
+## Other rules
+- A table is full, for a given key, when the key's bucket is. That's 3 entries for a context, and 8
+  for the match index. The key's hash breaks a tie for least used.
+- An entry's uses are its lookups since it was added. They stop at 65,535, and don't fade.
+- The match and the line above reach back only as far as the window, which is the largest power of
+  two within a sixth of the memory, up to 2G.
+- A word is a run of ASCII letters, in either case, and bytes above 127. A line ends at LF, and
+  columns count bytes.
+- An archive is never larger than its file by more than 28 bytes, plus 12 for each block of 256K.
+- The units K, M and G are powers of 1,024, and a size with no unit is in bytes.
+- An archive holds one file's bytes, and not its name, permissions or times. A new output gets the
+  usual permissions for a new file. The input is never removed, or replaced by its own output.
+- Bytes after the end of an archive are refused, so archives can't be joined end to end.
+- If an archive turns out to be damaged, standard output or a pipe has already had the good blocks
+  before the damage.
+- A run that's killed outright, or runs out of memory, can leave a hidden temporary file beside the
+  output. The next run with that output removes it.
