@@ -28,7 +28,7 @@ pub fn compress<E>(
     block = read(block_size)
     checksum = crc32(checksum, block)
     coded = encode_block(edit predictor, edit report, block)
-    payload = if coded.size < block.size { coded[..] } else { block[..] }
+    payload = if framing.is_coded(coded.size, block.size) { coded[..] } else { block[..] }
     write(BlockHeader { size: block.size, payload_size: payload.size, checksum }.encode())
     write(payload)
 
@@ -74,7 +74,7 @@ fn encode_block(edit predictor: Predictor, edit report: Report?, block: [u8]) ->
 }
 
 fn restore_block(edit predictor: Predictor, take payload: List<u8>, size: BlockSize) -> List<u8> {
-  if payload.size < size {
+  if framing.is_coded(payload.size, size) {
     return decode_block(edit predictor, payload, size) catch _ { fail BadArchive.damaged }
   }
 

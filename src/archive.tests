@@ -61,6 +61,25 @@ test "files that end at or near the edge of a block come back" {
   expect unpack(pack(file, block_size: 100)) == file
 }
 
+// Returns the size of a file's code, whether or not the archive would use it.
+fn coded_size(file: [u8]) -> Size {
+  var predictor = Predictor(min_memory), report: Report? = none
+  encode_block(edit predictor, edit report, file).size
+}
+
+// Only the sizes tell the decoder which it was, so a tie is where the two sides could disagree.
+test "a block is stored unless its code is shorter, and comes back either way" {
+  (file, code_size, is_stored) =
+    each(("aaaaa", 6, true), ("aaaaaa", 6, true), ("aaaaaaa", 6, false))
+  expect coded_size(file) == code_size
+  expect pack(file).contains(file) == is_stored
+  expect unpack(pack(file)) == file.bytes
+
+  // The models have learned from it too, so the next block comes back.
+  longer = concat([file, "a".repeat(20)])
+  expect unpack(pack(longer, block_size: file.size)) == longer
+}
+
 test "a file that overfills the tables comes back" {
   file = noise(20_000) + prose(20_000)
   packed = pack(file, block_size: 10_000)

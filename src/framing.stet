@@ -52,6 +52,9 @@ pub fn decode_header(bytes: [u8]) -> Memory fails BadArchive {
   Memory.of(bytes.load_le64(4)) else fail :damaged
 }
 
+// Whether a block's payload is the coder's output. Otherwise it's the block's own bytes.
+pub fn is_coded(payload_size: Size, block_size: Size) -> Bool { payload_size < block_size }
+
 pub data BlockHeader { size: BlockSize, payload_size: BlockSize, checksum: u32 }
   where payload_size <= size
 
