@@ -22,7 +22,14 @@ pub fn plan(memory: Memory) -> Plan {
   // The tables fit, and leave less than one bucket unused.
   claim memory - 64 < result.total_bytes() <= memory
 
-  // The window is the largest power of two that takes no more than a sixth.
+  // The rest is part of the format, since another plan would make other predictions. The window is
+  // the largest power of two that takes no more than a sixth, up to 2G.
+  claim result.window_bytes.is_power_of_two() and result.window_bytes <= min(memory / 6, 2 << 30)
+  claim result.window_bytes == 2 << 30 or 2 * result.window_bytes > memory / 6
+
+  // The match index gets a seventh of the buckets.
+  claim result.match_buckets == (result.match_buckets + result.context_buckets) / 7
+
   window_bytes = min(1 << ((memory / 6).bit_width() - 1), max_window_bytes)
   buckets = (memory - fixed_bytes - window_bytes) / bucket_bytes
   match_buckets = buckets / 7
