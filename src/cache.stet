@@ -25,6 +25,11 @@ pub fn Slot.first() -> Slot { Slot { bucket: 0, way: 0 } }
 
 // A new entry starts with the value `blank`.
 pub fn Cache.new<T: Plain, ways>(bucket_count: BucketCount, blank: T) -> Cache<T, ways> {
+  claim result.bucket_count() == bucket_count and identical(result.blank, blank)
+  claim every bucket in result.buckets {
+    every way in 0..ways { bucket.uses[way] == 0 }
+  }
+
   empty: Bucket<T, ways> = Bucket { checks: [0; ways], uses: [0; ways], values: [blank; ways] }
   Cache { buckets: List.filled(bucket_count, empty), blank }
 }
@@ -36,6 +41,19 @@ pub inline fn Cache.prefetch<T: Plain, ways>(self, hash: u64) {
 
 // Finds a key's entry, or adds one, and counts one use of it.
 pub inline fn Cache.look_up<T: Plain, ways>(edit self, hash: u64) -> Slot {
+  spec home = (old self).home_of(hash)
+  spec before = (old @buckets)[home]
+  claim @bucket_count() == (old self).bucket_count() and identical(@blank, old @blank)
+  claim result.bucket == home and result.way < ways
+
+  // In the key's bucket, the entry is found or a least-used one gives way to it.
+  claim looked_up(before, @buckets[home], Int(result.way), u16.wrap(hash), @blank)
+
+  // The other buckets are left alone.
+  claim every other in 0..@buckets.size {
+    if other != home { identical(@buckets[other], (old @buckets)[other]) }
+  }
+
   bucket = @bucket_of(hash)
   way = @buckets[bucket].look_up(u16.wrap(hash), @blank)
   Slot { bucket: u32(bucket), way: u8(way) }
@@ -50,6 +68,15 @@ inline fn Cache.bucket_of<T: Plain, ways>(self, hash: u64) -> Size {
   (Int(hash >> 32) * @buckets.size) >> 32
 }
 
+pub spec fn Cache.bucket_count<T: Plain, ways>(self) -> Int { @buckets.size }
+
+// The one bucket that a key can be in.
+spec fn Cache.home_of<T: Plain, ways>(self, hash: u64) -> Int {
+  claim 0 <= result < @buckets.size
+
+  Int(hash) / (1 << 32) * @buckets.size / (1 << 32)
+}
+
 spec fn Bucket.holds<T: Plain, ways>(self, way: Int, check: u16) -> Bool {
   0 <= way < ways and @uses[way] > 0 and @checks[way] == check
 }
@@ -58,32 +85,43 @@ spec fn Bucket.has<T: Plain, ways>(self, check: u16) -> Bool {
   any way in 0..ways { @holds(way, check) }
 }
 
-inline fn Bucket.look_up<T: Plain, ways>(edit self, check: u16, blank: T) -> Size {
-  claim result < ways and @checks[result] == check and @uses[result] > 0
-
-  // An entry that's there is found, keeps its value, and has this use counted.
-  claim if (old self).has(check) {
-    (old self).holds(result, check)
-      and identical(@values[result], old @values[result])
-      and @uses[result] == min(old @uses[result] + 1, 65_535)
-  }
-
-  // Otherwise the new entry takes the place of one that's used no more than any other. So a free
-  // place is always taken first.
-  claim if not (old self).has(check) {
-    @uses[result] == 1
-      and identical(@values[result], blank)
-      and every way in 0..ways { (old @uses)[result] <= (old @uses)[way] }
-  }
+// What a lookup of `check` does to a bucket, where `way` is the place that it returns.
+spec fn looked_up<T: Plain, ways>(
+  before: Bucket<T, ways>,
+  after: Bucket<T, ways>,
+  way: Int,
+  check: u16,
+  blank: T,
+) -> Bool {
+  if not after.holds(way, check) { return false }
 
   // No other entry is lost or changed.
-  claim every way in 0..ways {
-    if way != result {
-      @checks[way] == (old @checks)[way]
-        and @uses[way] == (old @uses)[way]
-        and identical(@values[way], (old @values)[way])
+  keeps_others = every other in 0..ways {
+    if other != way {
+      after.checks[other] == before.checks[other]
+        and after.uses[other] == before.uses[other]
+        and identical(after.values[other], before.values[other])
     }
   }
+
+  if before.has(check) {
+    // An entry that's there is found, keeps its value, and has this use counted.
+    keeps_others
+      and before.holds(way, check)
+      and identical(after.values[way], before.values[way])
+      and after.uses[way] == min(before.uses[way] + 1, 65_535)
+  } else {
+    // Otherwise the new entry takes the place of one that's used no more than any other. So a free
+    // place is always taken first.
+    keeps_others
+      and after.uses[way] == 1
+      and identical(after.values[way], blank)
+      and every other in 0..ways { before.uses[way] <= before.uses[other] }
+  }
+}
+
+inline fn Bucket.look_up<T: Plain, ways>(edit self, check: u16, blank: T) -> Size {
+  claim looked_up(old self, self, result, check, blank)
 
   for way in 0..ways {
     if @checks[way] == check and @uses[way] > 0 {

@@ -55,3 +55,19 @@ test "similar keys are spread over all of the buckets" {
   for key in 0..2000 { _ = visit(edit cache, hash(u64(key) << shift, 0)) }
   expect cache.buckets.all(bucket => bucket.uses.all(uses => uses > 0))
 }
+
+test "a key that overfills its bucket takes nothing from another" {
+  var cache = Cache<u32, 3>(2, 0)
+  second_bucket = u64(1) << 63
+  _ = visit(edit cache, second_bucket + 1)
+  for key in 1..9 { _ = visit(edit cache, u64(key)) }
+  expect visit(edit cache, second_bucket + 1) == 2
+  expect visit(edit cache, second_bucket + 8) == 1
+}
+
+// The least-used rule allows any of them, but saved archives depend on which.
+test "the key breaks a tie for least used" {
+  var cache = Cache<u32, 3>(1, 0)
+  for key in 0..3 { expect cache.look_up(u64(key)).way == u8(key) }
+  expect cache.look_up(5).way == 2 and cache.look_up(7).way == 1
+}
