@@ -44,7 +44,7 @@ pub inline fn Cache.look_up<T: Plain, ways>(edit self, hash: u64) -> Slot {
   spec home = (old self).home_of(hash)
   spec before = (old @buckets)[home]
   claim @bucket_count() == (old self).bucket_count() and identical(@blank, old @blank)
-  claim result.bucket == home and result.way < ways
+  claim result.bucket == home and @has_slot(result)
 
   // In the key's bucket, the entry is found or a least-used one gives way to it.
   claim looked_up(before, @buckets[home], Int(result.way), u16.wrap(hash), @blank)
@@ -69,6 +69,10 @@ inline fn Cache.bucket_of<T: Plain, ways>(self, hash: u64) -> Size {
 }
 
 pub spec fn Cache.bucket_count<T: Plain, ways>(self) -> Int { @buckets.size }
+
+pub spec fn Cache.has_slot<T: Plain, ways>(self, slot: Slot) -> Bool {
+  slot.bucket < @buckets.size and slot.way < ways
+}
 
 // The one bucket that a key can be in.
 spec fn Cache.home_of<T: Plain, ways>(self, hash: u64) -> Int {

@@ -16,6 +16,7 @@ pub type Contexts {
   pub readonly window: Window,
   pub readonly lines: Lines,
 }
+  claim @lines.is_within(@window)
 
 pub fn Contexts.new(window_bytes: Size) -> Contexts {
   Contexts { window: Window(window_bytes), lines: Lines() }

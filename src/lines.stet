@@ -16,8 +16,13 @@ pub type Lines {
 
 pub fn Lines.new() -> Lines { Lines {} }
 
+pub spec fn Lines.is_within(self, window: Window) -> Bool { @start <= window.end }
+
 // Moves past `byte`, which has just been pushed to the window.
 pub fn Lines.advance(edit self, byte: u8, window: Window) {
+  proved require @is_within(window)
+  claim @is_within(window)
+
   @repeats = (@repeats <<% 1) | u8(@above == byte)
   if byte == '\n' {
     @previous_start = @start

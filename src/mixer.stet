@@ -83,7 +83,7 @@ pub simd fn Mixer.learn(
     }
   }
 
-  @bits_seen += 1
+  @bits_seen.increment_capped()  // The boost has run out long before the cap.
   if @bits_seen % 1024 == 0 {
     @rate = steady_rate + boost * boost_half_life / (boost_half_life + @bits_seen)
   }

@@ -10,6 +10,7 @@ import ./memory { Memory }
 import ./mixer { Inputs, Mixer, Selection, Vote }
 import ./models { Model, context_count }
 import ./probability { Bit, Probability, certainty }
+import ./window
 
 // A context's histories for half a byte, so that four bits share one trip to memory. They form a
 // binary tree in items 1 to 15, and the other two pad a bucket to a cache line.
@@ -37,6 +38,9 @@ pub type Predictor {
   selection: Selection = [0; mixer.selected_rows],
   pub readonly probability: Probability = certainty / 2,
 }
+  // These are why its indexes and sums can't fail.
+  claim every slot in @slots { @trees.has_slot(slot) }
+  claim @matcher.is_within(@contexts.window)
 
 const first_estimates: [Estimate; 256] = estimates_from_counts()
 
@@ -51,6 +55,9 @@ fn estimates_from_counts() -> [Estimate; 256] {
 }
 
 pub fn Predictor.new(size: Memory) -> Predictor {
+  claim never panics
+  claim terminates
+
   plan = memory.plan(size)
   var predictor = Predictor {
     contexts: Contexts(plan.window_bytes),
@@ -71,6 +78,9 @@ pub fn Predictor.votes(self) -> [Vote; mixer.lanes] { @mixer.votes(@inputs, @sel
 
 // Learns from the bit that really came, and predicts the next.
 pub fn Predictor.update(edit self, bit: Bit) {
+  claim never panics except [window.file_is_too_long]
+  claim terminates
+
   @mixer.learn(@inputs, @selection, @probability, bit)
   for model in 0..context_count {
     edit seen = @trees.value(@slots[model])[@node]

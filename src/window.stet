@@ -13,9 +13,14 @@ pub fn Window.new(capacity: Size) -> Window {
 }
 
 pub inline fn Window.push(edit self, byte: u8) {
+  claim @end == old @end + 1
+
   @ring[@end & (@ring.size - 1)] = byte
-  @end += 1
+  @end = Size.of(@end + 1) else file_is_too_long()
 }
+
+// This is the only panic that a file can cause, and it would take thousands of years to get here.
+pub fn file_is_too_long() -> never { panic("the file is over 2^56 bytes long") }
 
 // Returns none if that byte hasn't come yet, or has been overwritten.
 pub inline fn Window.get(self, position: Int) -> u8? {
