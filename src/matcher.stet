@@ -49,6 +49,8 @@ pub fn Matcher.new(bucket_count: BucketCount) -> Matcher {
   Matcher { index: Cache<u32, 8>(bucket_count, 0) }
 }
 
+pub spec fn Matcher.bucket_count(self) -> Int { @index.bucket_count() }
+
 // Whether the byte that it expects is one that has already come.
 pub spec fn Matcher.is_within(self, window: Window) -> Bool {
   if @best is some(found) { found.next < window.end }

@@ -54,7 +54,15 @@ fn estimates_from_counts() -> [Estimate; 256] {
   estimates
 }
 
+// Whether the tables that depend on the memory size have the planned sizes.
+spec fn Predictor.has_plan(self, plan: memory.Plan) -> Bool {
+  @contexts.window.capacity() == plan.window_bytes
+    and @matcher.bucket_count() == plan.match_buckets
+    and @trees.bucket_count() == plan.context_buckets
+}
+
 pub fn Predictor.new(size: Memory) -> Predictor {
+  claim result.has_plan(memory.plan(size))
   claim never panics
   claim terminates
 
@@ -80,6 +88,9 @@ pub fn Predictor.votes(self) -> [Vote; mixer.lanes] { @mixer.votes(@inputs, @sel
 pub fn Predictor.update(edit self, bit: Bit) {
   claim never panics except [window.file_is_too_long]
   claim terminates
+
+  // So the tables stay the size that they started at, however long the file is.
+  claim never allocates
 
   @mixer.learn(@inputs, @selection, @probability, bit)
   for model in 0..context_count {

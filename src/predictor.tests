@@ -61,3 +61,18 @@ test "a second copy of noise is almost free, even when the contexts have been fo
   _ = predictor.cost(noise(3000))
   expect predictor.cost(noise(3000)) < 0.5
 }
+
+fn held_bytes(size: Memory) -> Int {
+  bytes.memory_size(Predictor(size)) else panic("it can be measured")
+}
+
+// The proofs take a bucket to be 64 bytes. Here one more, in either table, would add over 96K.
+test "its buckets take no more than the plan allows" {
+  size = 64 << 20
+  expect size - memory.fixed_bytes < held_bytes(size) <= size
+}
+
+test "it fits however the allocator rounds its tables up" (extra: u16) {
+  size = min_memory + Int(extra)
+  expect held_bytes(size) <= size
+}

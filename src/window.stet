@@ -12,6 +12,8 @@ pub fn Window.new(capacity: Size) -> Window {
   Window { ring: List.filled(capacity, u8(0)) }
 }
 
+pub spec fn Window.capacity(self) -> Int { @ring.size }
+
 pub inline fn Window.push(edit self, byte: u8) {
   claim @end == old @end + 1
 
