@@ -51,19 +51,9 @@ pub fn Matcher.new(bucket_count: BucketCount) -> Matcher {
 
 pub spec fn Matcher.bucket_count(self) -> Int { @index.bucket_count() }
 
-// Whether the byte that it expects is one that has already come.
-pub spec fn Matcher.is_within(self, window: Window) -> Bool {
-  if @best is some(found) { found.next < window.end }
-}
-
 // Moves past `byte`, which has just been pushed to the window. `search` has to follow, and is
 // separate so that the caller can do other work while the index is loaded.
 pub fn Matcher.advance(edit self, byte: u8, window: Window) {
-  // The match was within the window before that push.
-  proved require if @best is some(found) { found.next + 1 < window.end }
-  claim @is_within(window)
-  claim never panics
-
   if @best is some(found) { @best = followed(found, byte, window) }
 
   [first, second, third] = @recent
@@ -83,7 +73,7 @@ pub fn Matcher.advance(edit self, byte: u8, window: Window) {
 }
 
 fn followed(found: Match, byte: u8, window: Window) -> Match? {
-  next = found.next + 1
+  next = found.next.plus_capped(1)
   if window.get(found.next) == byte {
     length = min(found.length + 1, max_length)
     Match { next, length, misses: if length >= trusted_length { 0 } else { found.misses } }
@@ -96,8 +86,6 @@ fn followed(found: Match, byte: u8, window: Window) -> Match? {
 
 // Looks for a longer match, and records this place for later ones.
 pub fn Matcher.search(edit self, window: Window) {
-  claim if (old self).is_within(window) { @is_within(window) }
-
   here = u32.wrap(window.end)
   for key in copy @keys {
     slot = @index.look_up(key)

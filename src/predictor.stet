@@ -10,7 +10,6 @@ import ./memory { Memory }
 import ./mixer { Inputs, Mixer, Selection, Vote }
 import ./models { Model, context_count }
 import ./probability { Bit, Probability, certainty }
-import ./window
 
 // A context's histories for half a byte, so that four bits share one trip to memory. They form a
 // binary tree in items 1 to 15, and the other two pad a bucket to a cache line.
@@ -38,9 +37,7 @@ pub type Predictor {
   selection: Selection = [0; mixer.selected_rows],
   pub readonly probability: Probability = certainty / 2,
 }
-  // These are why its indexes and sums can't fail.
   claim every slot in @slots { @trees.has_slot(slot) }
-  claim @matcher.is_within(@contexts.window)
 
 const first_estimates: [Estimate; 256] = estimates_from_counts()
 
@@ -86,7 +83,7 @@ pub fn Predictor.votes(self) -> [Vote; mixer.lanes] { @mixer.votes(@inputs, @sel
 
 // Learns from the bit that really came, and predicts the next.
 pub fn Predictor.update(edit self, bit: Bit) {
-  claim never panics except [window.file_is_too_long]
+  claim never panics
   claim terminates
 
   // So the tables stay the size that they started at, however long the file is.

@@ -1,4 +1,7 @@
 // The latest bytes of the file, as many as fit. Positions count from the start of the file.
+//
+// They stop at 2^56, which would take thousands of years to reach. That would only spoil some
+// predictions, and the decoder's in the same way, so the predictor needs no limit on a file's size.
 
 // Distances within a window have to fit in 32 bits.
 pub const max_window_bytes = 1 << 31
@@ -15,14 +18,9 @@ pub fn Window.new(capacity: Size) -> Window {
 pub spec fn Window.capacity(self) -> Int { @ring.size }
 
 pub inline fn Window.push(edit self, byte: u8) {
-  claim @end == old @end + 1
-
   @ring[@end & (@ring.size - 1)] = byte
-  @end = Size.of(@end + 1) else file_is_too_long()
+  @end.increment_capped()
 }
-
-// This is the only panic that a file can cause, and it would take thousands of years to get here.
-pub fn file_is_too_long() -> never { panic("the file is over 2^56 bytes long") }
 
 // Returns none if that byte hasn't come yet, or has been overwritten.
 pub inline fn Window.get(self, position: Int) -> u8? {
