@@ -1,8 +1,10 @@
 // Compresses and decompresses a stream, a block at a time. framing.stet has the layout.
 //
 // In both directions, `read(n)` returns the input's next n bytes, or fewer only at its end.
+part archive_proof
+
 import crc { crc32 }
-import ./coder { Decoder, Encoder }
+import ./coder { Cursor, Decoder, Encoder }
 import ./framing { BadArchive, BlockHeader, BlockSize, max_block_size }
 import ./memory { Memory }
 import ./predictor { Predictor }
@@ -63,12 +65,23 @@ pub fn decompress<E>(limit: Memory, read: fn(Size) -> List<u8> fails E, write: f
 }
 
 fn encode_block(edit predictor: Predictor, edit report: Report?, block: [u8]) -> List<u8> {
+  // Neither of these depends on the report.
+  claim is_code_of(result, old predictor, block)
+  claim identical(predictor, predictor_after(old predictor, block, 8 * block.size))
+
   var encoder = Encoder()
-  for_each_bit(block, bit => {
+  for at in 0..8 * block.size {
+    invariant identical(predictor, predictor_after(old predictor, block, at))
+    invariant encoder.cursor() == cursor_after(old predictor, block, at)
+    invariant every code: [u8] {
+      if encoder.can_write(code) { spells(code, old predictor, block, at) }
+    }
+
+    bit = bit_at(block, at)
     if edit report is some(accounts) { accounts.record(predictor, bit) }
     encoder.encode(bit, predictor.probability)
     predictor.update(bit)
-  })
+  }
 
   encoder.finish()
 }
@@ -79,26 +92,53 @@ fn restore_block(edit predictor: Predictor, take payload: List<u8>, size: BlockS
   }
 
   // The encoder learned from this block before it chose to store it, so the decoder has to as well.
-  for_each_bit(payload, bit => predictor.update(bit))
+  learn_block(edit predictor, payload)
   payload
 }
 
+fn learn_block(edit predictor: Predictor, block: [u8]) {
+  claim identical(predictor, predictor_after(old predictor, block, 8 * block.size))
+
+  for at in 0..8 * block.size {
+    invariant identical(predictor, predictor_after(old predictor, block, at))
+
+    predictor.update(bit_at(block, at))
+  }
+}
+
 fn decode_block(edit predictor: Predictor, payload: [u8], size: BlockSize) -> List<u8> {
-  var decoder = Decoder(payload), block = List.filled(size, u8(0))
-  for edit byte in block {
-    for _ in 0..8 {
-      bit = decoder.decode(predictor.probability)
-      predictor.update(bit)
-      byte = (byte <<% 1) | u8(bit)
+  claim every original: [u8] {
+    if original.size == size and is_code_of(payload, old predictor, original) {
+      succeeds
+        and result == original
+        and identical(predictor, predictor_after(old predictor, original, 8 * size))
     }
+  }
+
+  var decoder = Decoder(payload), block = List.filled(size, u8(0))
+  for at in 0..8 * size {
+    invariant block.size == size and decoder.stream() == payload
+    invariant every original: [u8] {
+      if original.size == size and is_code_of(payload, old predictor, original) {
+        identical(predictor, predictor_after(old predictor, original, at))
+          and decoder.cursor() == cursor_after(old predictor, original, at)
+          and has_bits_of(block, original, at)
+      }
+    }
+
+    bit = decoder.decode(predictor.probability)
+    predictor.update(bit)
+    block[at / 8] = (block[at / 8] <<% 1) | u8(bit)
   }
 
   decoder.finish()
   block
 }
 
-inline fn for_each_bit(bytes: [u8], visit: fn(Bit)) {
-  for byte in bytes {
-    for shift in reverse 0..8 { visit(Int(byte >> shift) & 1) }
-  }
+// Each byte's highest bit comes first.
+inline fn bit_at(bytes: [u8], at: Int) -> Bit {
+  require 0 <= at < 8 * bytes.size
+  claim result == bit_of(bytes, at)
+
+  Int(bytes[at / 8] >> (7 - at % 8)) & 1
 }

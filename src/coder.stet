@@ -60,6 +60,13 @@ pub inline fn Encoder.encode(edit self, bit: Bit, probability: Probability) {
     }
   }
 
+  claim @cursor() == (old self).cursor().after(bit, probability)
+  claim every stream: [u8] {
+    if @can_write(stream) {
+      (old self).can_write(stream) and (old self).cursor().reads(stream, bit, probability)
+    }
+  }
+
   var interval = @interval.narrowed(bit, probability)
   spec narrowed = interval
   while interval.is_settled() {
@@ -110,6 +117,8 @@ pub inline fn Decoder.decode(edit self, probability: Probability) -> Bit {
       and @interval == narrowed.renormalized()
       and @position == old @position + narrowed.settled_bytes()
   }
+
+  claim if succeeds { @cursor() == (old self).cursor().after(result, probability) }
 
   bit: Bit = Int(@code <= @interval.split(probability))
   var interval = @interval.narrowed(bit, probability)

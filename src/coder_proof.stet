@@ -28,6 +28,35 @@ pub fn round_trips(steps: [Step], stream: [u8]) -> Bool {
   encoder.finish() != stream or agrees
 }
 
+// How far the encoder or the decoder has got: its interval, and where in the stream its codes
+// start.
+pub spec type Cursor { interval: Interval, at: Int } where at >= 0 and not interval.is_settled()
+
+pub spec fn Cursor.first() -> Cursor { Cursor { interval: Interval {}, at: 0 } }
+
+pub spec fn Cursor.after(self, bit: Bit, probability: Probability) -> Cursor {
+  narrowed = @interval.narrowed(bit, probability)
+  Cursor { interval: narrowed.renormalized(), at: @at + narrowed.settled_bytes() }
+}
+
+// Whether the stream means `bit` here, and has the bytes that it takes to go on.
+pub spec fn Cursor.reads(self, stream: [u8], bit: Bit, probability: Probability) -> Bool {
+  @after(bit, probability).at + 4 <= stream.size
+    and bit == Int(code_at(stream, @at) <= @interval.split(probability))
+}
+
+pub spec fn Cursor.ends(self, stream: [u8]) -> Bool {
+  stream.size == @at + 4 and code_at(stream, @at) == @interval.low
+}
+
+pub spec fn Encoder.cursor(self) -> Cursor { Cursor { interval: @interval, at: @output.size } }
+
+pub spec fn Encoder.can_write(self, stream: [u8]) -> Bool { leads_to(@output, @interval, stream) }
+
+pub spec fn Decoder.cursor(self) -> Cursor { Cursor { interval: @interval, at: @position - 4 } }
+
+pub spec fn Decoder.stream(self) -> [u8] { @input }
+
 // Whether an encoder in this state could go on to write `stream`.
 spec fn leads_to(output: [u8], interval: Interval, stream: [u8]) -> Bool {
   output.size + 4 <= stream.size
@@ -44,6 +73,7 @@ spec fn code_at(stream: [u8], at: Int) -> Int {
 // The interval once its settled bytes have been shifted out.
 spec fn Interval.renormalized(self) -> Interval {
   decreases (1 << 32) - (@high - @low)
+  claim not result.is_settled()
 
   if @is_settled() { @shifted().renormalized() } else { self }
 }

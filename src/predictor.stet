@@ -103,6 +103,16 @@ pub fn Predictor.update(edit self, bit: Bit) {
   @predict()
 }
 
+// The same as `update`, in a form that claims can call.
+pub fn Predictor.updated(self, bit: Bit) -> Predictor {
+  claim never panics
+  claim terminates
+
+  var next = copy self
+  next.update(bit)
+  next
+}
+
 inline fn Predictor.advance(edit self, bit: Bit) {
   partial = @partial * 2 + bit
   node = @node * 2 + bit
