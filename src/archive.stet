@@ -24,18 +24,14 @@ pub fn compress<E>(
   require block_size > 0
 
   write(framing.encode_header(size))
-  var predictor = Predictor(size), checksum = u32(0)
-  var sizes = Sizes { file: 0, archive: framing.header_size }
+  var progress = Progress(size), sizes = Sizes { file: 0, archive: framing.header_size }
   loop {
     block = read(block_size)
-    checksum = crc32(checksum, block)
-    coded = encode_block(edit predictor, edit report, block)
-    payload = if framing.is_coded(coded.size, block.size) { coded[..] } else { block[..] }
-    write(BlockHeader { size: block.size, payload_size: payload.size, checksum }.encode())
-    write(payload)
+    packed = progress.pack(edit report, block)
+    write(packed)
 
     sizes.file += block.size
-    sizes.archive += framing.block_header_size + payload.size
+    sizes.archive += packed.size
     if block.is_empty() { return sizes }
   }
 }
@@ -45,23 +41,71 @@ pub data NeedsMemory { size: Memory }
 
 // Writes each block only after its checksum has matched.
 pub fn decompress<E>(limit: Memory, read: fn(Size) -> List<u8> fails E, write: fn([u8]) fails E) {
-  size = framing.decode_header(read(framing.header_size))
-  if size > limit { fail NeedsMemory { size } }
-
-  var predictor = Predictor(size), checksum = u32(0)
+  var progress = read_header(limit, read)
   loop {
-    header = BlockHeader.decode(read(framing.block_header_size))
-    payload = read(header.payload_size)
-    if payload.size < header.payload_size { fail BadArchive.truncated }
-
-    block = restore_block(edit predictor, payload, header.size)
-    checksum = crc32(checksum, block)
-    if checksum != header.checksum { fail BadArchive.damaged }
+    block = progress.read_block(read)
     if block.is_empty() { break }
     write(block)
   }
 
   if not read(1).is_empty() { fail BadArchive.trailing_bytes }
+}
+
+// All that either side carries from one block to the next.
+type Progress { predictor: Predictor, checksum: u32 = 0 }
+
+fn Progress.new(size: Memory) -> Progress { Progress { predictor: Predictor(size) } }
+
+fn read_header<E>(limit: Memory, read: fn(Size) -> List<u8> fails E) -> Progress {
+  size = framing.decode_header(read(framing.header_size))
+  if size > limit { fail NeedsMemory { size } }
+  Progress(size)
+}
+
+// Returns the next block as the archive has it, with its header.
+fn Progress.pack(edit self, edit report: Report?, block: [u8]) -> List<u8> {
+  require block.size <= max_block_size
+  claim is_packed(result, old self, block) and identical(self, (old self).after(block))
+
+  // However badly it's predicted, a block grows by no more than its header.
+  claim result.size <= block.size + 12
+
+  @checksum = crc32(@checksum, block)
+  coded = encode_block(edit @predictor, edit report, block)
+  payload = if framing.is_coded(coded.size, block.size) { coded[..] } else { block[..] }
+  header = BlockHeader { size: block.size, payload_size: payload.size, checksum: @checksum }
+  var packed = header.encode()
+  packed.extend(payload)
+  prove packed[..12] == header.encode() and packed[12..] == payload
+  packed
+}
+
+fn Progress.read_block<E>(edit self, read: fn(Size) -> List<u8> fails E) -> List<u8> {
+  header = BlockHeader.decode(read(framing.block_header_size))
+  payload = read(header.payload_size)
+  if payload.size < header.payload_size { fail BadArchive.truncated }
+  @unpack(header, payload)
+}
+
+fn Progress.unpack(edit self, header: BlockHeader, take payload: List<u8>) -> List<u8> {
+  proved require payload.size == header.payload_size
+  claim every block: [u8] {
+    if stands_for(header, payload, old self, block) {
+      succeeds and result == block and identical(self, (old self).after(block))
+    }
+  }
+
+  // Whatever the archive holds, what it returns has the size and the checksum that were recorded.
+  claim if succeeds {
+    result.size == header.size
+      and @checksum == header.checksum
+      and header.checksum == crc32(old @checksum, result)
+  }
+
+  block = restore_block(edit @predictor, payload, header.size)
+  @checksum = crc32(@checksum, block)
+  if @checksum != header.checksum { fail BadArchive.damaged }
+  block
 }
 
 fn encode_block(edit predictor: Predictor, edit report: Report?, block: [u8]) -> List<u8> {
@@ -107,6 +151,7 @@ fn learn_block(edit predictor: Predictor, block: [u8]) {
 }
 
 fn decode_block(edit predictor: Predictor, payload: [u8], size: BlockSize) -> List<u8> {
+  claim if succeeds { result.size == size }
   claim every original: [u8] {
     if original.size == size and is_code_of(payload, old predictor, original) {
       succeeds

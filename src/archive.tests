@@ -1,14 +1,6 @@
 import ./memory { max_memory, min_memory }
 import ./samples { noise, prose }
 
-type Source { rest: [u8] }
-
-fn Source.read(edit self, count: Size) -> List<u8> {
-  piece = copy @rest.first_items(count)
-  @rest = @rest[piece.size..]
-  piece
-}
-
 fn pack(file: [u8], block_size: BlockSize = max_block_size, size: Memory = min_memory) -> List<u8> {
   var source = Source { rest: file }, packed = List<u8>(), report: Report? = none
   sizes = compress(
@@ -54,6 +46,10 @@ test "any file comes back, with any memory and block size" (
   }
 
   expect unpack(pack(file, block_size: Int(step) + 1, size: min_memory + extra)) == file
+}
+
+test "the proved round trip runs" (blocks: List<Block>, next: List<u8>) {
+  expect round_trips(min_memory, blocks.first_items(3), Report(), next)
 }
 
 test "files that end at or near the edge of a block come back" {

@@ -1,6 +1,70 @@
 // Proves that decompressing undoes compressing. Nothing here is part of the built program.
 part of archive
 
+pub type Block = List<u8> where it.size <= max_block_size
+
+// For any memory size and any blocks, with or without a report: the decoder accepts the header and
+// each block as they were written, and returns the same bytes. It stops reading just where each one
+// ends, whatever comes `next`.
+//
+// This makes the calls that `compress` and `decompress` make, but takes turns. Their own loops,
+// which pass the bytes to and from the files, are only tested.
+pub fn round_trips(size: Memory, blocks: [Block], take report: Report?, next: [u8]) -> Bool {
+  claim result
+
+  var source = Source { rest: framing.encode_header(size) + next }
+  var sender = Progress(size)
+  var receiver = read_header(size, count => source.read(count)) catch _ { return false }
+  if source.rest != next { return false }
+
+  for block in blocks {
+    invariant identical(sender, receiver)
+
+    packed = sender.pack(edit report, block)
+    source = Source { rest: packed[..] + next }
+    prove source.rest[..12] == packed[..12]
+      and source.rest[12..][..packed.size - 12] == packed[12..]
+    restored = receiver.read_block(count => source.read(count)) catch _ { return false }
+    if restored != block or source.rest != next { return false }
+  }
+
+  true
+}
+
+// An input that's held in memory.
+type Source { rest: List<u8> }
+
+fn Source.read(edit self, count: Size) -> List<u8> {
+  piece = copy @rest.first_items(count)
+  @rest = copy @rest[piece.size..]
+  piece
+}
+
+spec fn Progress.after(self, block: [u8]) -> Progress {
+  Progress {
+    predictor: predictor_after(@predictor, block, 8 * block.size),
+    checksum: crc.crc32_of(@checksum, block),
+  }
+}
+
+// Whether `packed` is a header and a payload that stand for `block`.
+spec fn is_packed(packed: [u8], start: Progress, block: [u8]) -> Bool {
+  if packed.size < 12 { return false }
+  header = BlockHeader.decode(packed[..12]) catch _ { return false }
+  stands_for(header, packed[12..], start, block)
+}
+
+spec fn stands_for(header: BlockHeader, payload: [u8], start: Progress, block: [u8]) -> Bool {
+  header.size == block.size
+    and header.payload_size == payload.size
+    and header.checksum == start.after(block).checksum
+    and if payload.size < block.size {
+      is_code_of(payload, start.predictor, block)
+    } else {
+      payload == block
+    }
+}
+
 spec fn bit_of(bytes: [u8], at: Int) -> Bit {
   require 0 <= at < 8 * bytes.size
 

@@ -59,6 +59,8 @@ pub data BlockHeader { size: BlockSize, payload_size: BlockSize, checksum: u32 }
   where payload_size <= size
 
 pub fn BlockHeader.encode(self) -> List<u8> {
+  claim result.size == block_header_size and BlockHeader.decode(result) == self
+
   var bytes = List<u8>()
   bytes.put_le32(u32(@size))
   bytes.put_le32(u32(@payload_size))
