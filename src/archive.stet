@@ -41,6 +41,11 @@ pub data NeedsMemory { size: Memory }
 
 // Writes each block only after its checksum has matched.
 pub fn decompress<E>(limit: Memory, read: fn(Size) -> List<u8> fails E, write: fn([u8]) fails E) {
+  claim never panics
+
+  // It only succeeds once it has read the block that ends the archive.
+  claim if succeeds { last Progress.read_block returned block and block.is_empty() }
+
   var progress = read_header(limit, read)
   loop {
     block = progress.read_block(read)
@@ -69,6 +74,8 @@ fn Progress.pack(edit self, edit report: Report?, block: [u8]) -> List<u8> {
 
   // However badly it's predicted, a block grows by no more than its header.
   claim result.size <= block.size + 12
+  claim never panics
+  claim terminates
 
   @checksum = crc32(@checksum, block)
   coded = encode_block(edit @predictor, edit report, block)
@@ -101,6 +108,9 @@ fn Progress.unpack(edit self, header: BlockHeader, take payload: List<u8>) -> Li
       and @checksum == header.checksum
       and header.checksum == crc32(old @checksum, result)
   }
+
+  claim never panics
+  claim terminates
 
   block = restore_block(edit @predictor, payload, header.size)
   @checksum = crc32(@checksum, block)

@@ -12,7 +12,8 @@ pub type Block = List<u8> where it.size <= max_block_size
 pub fn round_trips(size: Memory, blocks: [Block], take report: Report?, next: [u8]) -> Bool {
   claim result
 
-  var source = Source { rest: framing.encode_header(size) + next }
+  start = framing.encode_header(size) + next
+  var source = Source { rest: start }
   var sender = Progress(size)
   var receiver = read_header(size, count => source.read(count)) catch _ { return false }
   if source.rest != next { return false }
@@ -21,22 +22,22 @@ pub fn round_trips(size: Memory, blocks: [Block], take report: Report?, next: [u
     invariant identical(sender, receiver)
 
     packed = sender.pack(edit report, block)
-    source = Source { rest: packed[..] + next }
-    prove source.rest[..12] == packed[..12]
-      and source.rest[12..][..packed.size - 12] == packed[12..]
-    restored = receiver.read_block(count => source.read(count)) catch _ { return false }
-    if restored != block or source.rest != next { return false }
+    input = packed[..] + next
+    var later = Source { rest: input }
+    prove input[..12] == packed[..12] and input[12..][..packed.size - 12] == packed[12..]
+    restored = receiver.read_block(count => later.read(count)) catch _ { return false }
+    if restored != block or later.rest != next { return false }
   }
 
   true
 }
 
 // An input that's held in memory.
-type Source { rest: List<u8> }
+type Source { rest: [u8] }
 
 fn Source.read(edit self, count: Size) -> List<u8> {
   piece = copy @rest.first_items(count)
-  @rest = copy @rest[piece.size..]
+  @rest = @rest[piece.size..]
   piece
 }
 

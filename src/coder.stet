@@ -70,6 +70,7 @@ pub inline fn Encoder.encode(edit self, bit: Bit, probability: Probability) {
   var interval = @interval.narrowed(bit, probability)
   spec narrowed = interval
   while interval.is_settled() {
+    decreases interval.settled_bytes()
     invariant interval.renormalized() == narrowed.renormalized()
     invariant @output.size + interval.settled_bytes() == old @output.size + narrowed.settled_bytes()
 

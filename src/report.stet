@@ -12,6 +12,7 @@ type Account {
 }
 
 pub type Report { accounts: List<Account> }
+  claim @accounts.size == Model.all.size
 
 pub fn Report.new() -> Report { Report { accounts: List.filled(Model.all.size, Account {}) } }
 
