@@ -67,7 +67,10 @@ table BadOutput | message: Str {
 fn check_output(input: Path?, output: Path?, force: Bool) {
   target = output else return
   if not (io.stat(target)?.kind is some(:file)) { return }
-  if input is some(source) and io.is_same_file(source, target) { fail BadOutput.is_input }
+
+  // Standard input may be redirected from the output.
+  source: Path = input else "/dev/stdin"
+  if io.is_same_file(source, target) { fail BadOutput.is_input }
   if not force { fail BadOutput.exists }
 }
 

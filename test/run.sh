@@ -17,6 +17,23 @@ test "$code" = 1
 grep -q 'the archive is incomplete' message
 test ! -e partial
 
+# The input isn't replaced by its own output, even if it comes by a link or as standard input.
+seq 1 100 | tee small > copy
+ln small hard
+ln -s small soft
+for names in "small hard" "small soft" "soft small" "- small" "- soft"; do
+  code=0
+  "$PROGRAM" compress $names --force -m 256K < small 2> message || code=$?
+  test "$code" = 2
+  grep -q 'the output is the same file as the input' message
+  cmp small copy
+done
+
+# Any other file can be standard input.
+"$PROGRAM" compress - small.cmc -m 256K < small
+"$PROGRAM" decompress - back --force < small.cmc
+cmp small back
+
 # A run that's stopped leaves nothing behind. Its input never ends, so it can't finish first.
 mkdir stopped
 code=0
