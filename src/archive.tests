@@ -108,6 +108,18 @@ test "an archive that has lost a whole block is refused" {
   expect unpack(concat([packed[..start], packed[start + 22..]])) fails BadArchive(:damaged)
 }
 
+test "an archive whose blocks are swapped or repeated is refused" {
+  packed = pack(noise(30), block_size: 10)
+  order = [each(0..3), each(0..3), each(0..3)]
+  if order == [0, 1, 2] { return }
+
+  var shuffled = copy packed[..16], written = List<u8>()
+  for block in order { shuffled.extend(packed[16 + 22 * block..][..22]) }
+  shuffled.extend(packed[16 + 22 * 3..])
+  expect unpack_into(edit written, shuffled) fails BadArchive(:damaged)
+  expect noise(30).starts_with(written)
+}
+
 test "bytes after the end are refused" {
   expect unpack(pack("abc") + [0]) fails BadArchive(:trailing_bytes)
 }
@@ -125,6 +137,33 @@ test "a made-up payload is refused" (payload: List<u8>, extra: u8) {
     header.encode(),
     payload,
   ])) fails BadArchive(:damaged)
+}
+
+// The "format" row takes up whatever the models aren't credited with, so the total would be right
+// even if some bits were never recorded.
+test "a report covers every block, and doesn't change the archive" {
+  file = prose(3000)
+  var source = Source { rest: file }, packed = List<u8>(), report: Report? = Report()
+  sizes = compress(
+    min_memory,
+    edit report,
+    count => source.read(count),
+    bytes => packed.extend(bytes),
+    1000,
+  )
+  expect packed == pack(file, block_size: 1000)
+
+  text = (report else panic("it was asked for")).text(sizes.file, sizes.archive)
+  expect saved_in_row(text, "total") == 3000 - packed.size
+
+  // Headers take 64 bytes, each block's code ends with 3 or 4 more, and each of 14 rows is rounded.
+  expect 64 + 9 - 7 <= -saved_in_row(text, "format") <= 64 + 12 + 7
+}
+
+fn saved_in_row(report: Str, title: Str) -> Int {
+  row = report.lines().first_where(line => line.starts_with(title)) else panic("no row for {title}")
+  cells = row.words().list()
+  cells[cells.size - 2].replace(",", "").to_int() else panic("it's a number")
 }
 
 // A round trip can't notice a change to the predictions, but it would make every saved archive

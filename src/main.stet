@@ -10,6 +10,11 @@ import ./framing { BadArchive }
 import ./memory { Memory, max_memory }
 import ./report { Report }
 
+// The only way that a file is changed is the one that writes it whole or not at all, and that's
+// only started once the output has been checked.
+claim never uses files except [files.read, io.save_or_print]
+claim before io.save_or_print(_, _) { check_output returned _ }
+
 // A slow, strong compressor. INPUT and OUTPUT can be - for standard input and output.
 type Command =
   | compress(Compress)      // compress a file
