@@ -42,13 +42,29 @@ test "a match survives a changed byte, but not a run of them" {
 }
 
 test "a match's length stops at the limit" {
-  expect match_after(noise(600) + noise(599)) == Match { next: 599, length: max_length }
+  expect match_after(noise(600) + noise(599)) == Match { next: 599, length: 512 }
 }
 
 test "a match that has left the window isn't used" {
   text = concat(["abcdefgh", noise(100), "abcdefg"])
   expect match_after(text, capacity: 128) == Match { next: 7, length: 7 }
   expect match_after(text, capacity: 64) is none
+}
+
+// This is the window of the default memory, and far more than any pinned archive uses.
+test "a match is found at the far end of a large window" {
+  set_time_limit(120s)
+  var window = Window(32 << 20), matcher = Matcher(16)
+  for gap in [0, (32 << 20) - 16] {
+    for _ in 0..gap { window.push(0) }
+    for byte in "abcdefgh".bytes {
+      window.push(byte)
+      matcher.advance(byte, window)
+      matcher.search(window)
+    }
+  }
+
+  expect matcher.best == Match { next: 8, length: 8 }
 }
 
 test "a match is real, and as long as the latest one of each key's length" (picks: List<Bool>) {
