@@ -153,11 +153,7 @@ fn restore_block(edit predictor: Predictor, take payload: List<u8>, size: BlockS
 fn learn_block(edit predictor: Predictor, block: [u8]) {
   claim identical(predictor, predictor_after(old predictor, block, 8 * block.size))
 
-  for at in 0..8 * block.size {
-    invariant identical(predictor, predictor_after(old predictor, block, at))
-
-    predictor.update(bit_at(block, at))
-  }
+  for at in 0..8 * block.size { predictor.update(bit_at(block, at)) }
 }
 
 fn decode_block(edit predictor: Predictor, payload: [u8], size: BlockSize) -> List<u8> {
