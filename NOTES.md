@@ -30,6 +30,7 @@
 - The units K, M and G are powers of 1,024, and a size with no unit is in bytes.
 - An archive holds one file's bytes, and not its name, permissions or times. A new output gets the
   usual permissions for a new file. The input is never removed, or replaced by its own output.
+  That includes a file that standard input is redirected from, but a pipe hides its source.
 - Bytes after the end of an archive are refused, so archives can't be joined end to end.
 - If an archive turns out to be damaged, standard output or a pipe has already had the good blocks
   before the damage.

@@ -60,27 +60,47 @@ saving, by its weighted votes, and is negative if they did more harm than good.
   back by storing a block that would have grown.
 
 ## What's proved
-- For any bits and any probabilities, the arithmetic decoder accepts what the encoder wrote and
-  returns the same bits, without a panic, if it's given the same probabilities.
-- The coder leaves room for both bits at every probability that its type allows. That type leaves
-  out 0 and 1, so no bit can be given zero probability.
-- Within a table's bucket, an entry that's there is found and its use is counted. A new one takes
-  the place of a least-used one, and no other entry changes.
-- The planned sizes of the tables, with 96K set aside for those of a fixed size, never add up to
-  more than the chosen memory.
-- The header gives back the memory size that was written, and no bytes can make reading it or a
-  block's header panic.
+The proofs assume that memory doesn't run out.
+
+- **Every block of a file comes back.** For any memory size and any blocks, stored or coded, with or
+  without a report, the decoder accepts the header and each block as they were written, returns the
+  same bytes, and stops reading just where each one ends. That covers the predictor, the coder, the
+  checksums and the framing. It stops at the two loops that pass blocks to and from the files.
+- **Nothing in a file or an archive can make the coding of a block panic or hang,** and that
+  includes the models and the mixer. No block grows by more than its header of 12 bytes.
+- **No bit is given zero probability.** The coder leaves room for both bits at every probability
+  that its type allows, and that type leaves out 0 and 1.
+- **The least-used entry gives way.** A lookup in either table finds the entry that has its key's
+  16-bit check in the key's bucket, and counts the use. If there's none, a new one takes the place
+  of a least-used one there. No other entry changes, in that bucket or any other.
+- **The tables fit.** The window and the two hash tables are made with the planned sizes, and the
+  predictor allocates nothing after that. At 64 bytes a bucket, and with 96K set aside for the
+  tables of a fixed size, the plan never adds up to more than the chosen memory. How it divides the
+  memory is proved too, for every size, since saved archives depend on that.
+- **Files are changed in only one way,** by the library's save, which writes a file whole or not at
+  all, and only after the output has been checked. The save and the check themselves are tested.
 
 ## What's only tested, or checked at run time
-- **That a whole file comes back** is tested, since it isn't proved that both sides make the same
-  predictions. A test pins one archive, with and without vector instructions. Each block's CRC-32 is
-  also checked on every run, before the block is written.
-- **That the real tables are no larger than planned** is tested. `slow/large.py PROGRAM` measures the
-  peak memory on a large file.
-- **Damage** is tested by changing each byte of an archive, and by cutting it at each byte.
+- **The loops that read and write blocks,** and their counts of bytes, are tested on generated
+  files, and on real files and pipes.
+- **That saved archives stay readable** is tested, since the round trip would still be proved if
+  both sides changed together. test/pinned.py pins four archives of up to 3.4 MB of text and binary
+  data, at memory sizes from 256K to 1G. A smaller one is pinned with and without vector
+  instructions. Other tests pin limits that those don't reach, such as the mixer's weights. No test
+  has a file over 4 GB, or runs on another kind of machine.
+- **Damage** is checked on every run, by each block's size and CRC-32, before the block is written.
+  It's proved that a block can't be returned without passing that check, and that decompressing only
+  succeeds after the archive's end. But about one random change in 4 billion keeps its CRC, and a
+  forger can always make one that does. Tests change each byte of an archive, cut it at each byte,
+  and drop, swap and repeat its blocks.
+- **That a bucket takes 64 bytes, and the fixed tables 96K at most,** is tested.
+  `slow/large.py PROGRAM` measures the peak memory on a large file.
 - **That a failed run leaves the output as it was** is tested with simulated kills, power cuts and
   disk failures.
-- **The models, the mixer and the report** are tested, against plain versions where they have one.
-  Some of their indexes and sums are checked at run time.
+- **How well the models and the mixer predict** is tested, against plain versions where they have
+  one.
+- **The report's figures,** and that asking for it doesn't change the archive, are tested. Some of
+  the sums that print it are checked at run time.
 
-src/framing.stet describes the format, and src/predictor.stet is where the models meet.
+src/framing.stet describes the format, src/predictor.stet is where the models meet, and
+src/archive_proof.stet has the round trip.
