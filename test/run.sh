@@ -29,6 +29,12 @@ for names in "small hard" "small soft" "soft small" "- small" "- soft"; do
   cmp small copy
 done
 
+# Nor is it written over by way of standard output.
+code=0
+"$PROGRAM" compress small - -m 256K 1<> small 2> message || code=$?
+cmp small copy
+test "$code" = 2
+
 # Any other file can be standard input.
 "$PROGRAM" compress - small.cmc -m 256K < small
 "$PROGRAM" decompress - back --force < small.cmc
