@@ -29,8 +29,10 @@
 - An archive is never larger than its file by more than 28 bytes, plus 12 for each block of 256K.
 - The units K, M and G are powers of 1,024, and a size with no unit is in bytes.
 - An archive holds one file's bytes, and not its name, permissions or times. A new output gets the
-  usual permissions for a new file. The input is never removed, or replaced by its own output.
-  That includes a file that standard input is redirected from, but a pipe hides its source.
+  usual permissions for a new file.
+- The input is never removed, replaced by its own output or added to. That includes a file that
+  standard input or output is redirected to, but a pipe hides its source, and a shell's `>` empties
+  the file before cmc starts.
 - Bytes after the end of an archive are refused, so archives can't be joined end to end.
 - If an archive turns out to be damaged, standard output or a pipe has already had the good blocks
   before the damage.

@@ -70,13 +70,12 @@ table BadOutput | message: Str {
 }
 
 fn check_output(input: Path?, output: Path?, force: Bool) {
-  target = output else return
-  if not (io.stat(target)?.kind is some(:file)) { return }
-
-  // Standard input may be redirected from the output.
+  // Either standard stream may be redirected to the other side's file.
   source: Path = input else "/dev/stdin"
+  target: Path = output else "/dev/stdout"
+  if not (io.stat(target)?.kind is some(:file)) { return }
   if io.is_same_file(source, target) { fail BadOutput.is_input }
-  if not force { fail BadOutput.exists }
+  if output is not none and not force { fail BadOutput.exists }
 }
 
 // Returns the next `count` bytes, or fewer at the end of the input.
