@@ -1,8 +1,8 @@
 // These tests run the real main on a simulated machine.
 import tasks
 import server/scenarios {
-  CommandResult, check_all_or_nothing, read_file, read_file_bytes, run_command, start_command,
-  write_file,
+  CommandResult, check_all_or_nothing, check_concurrent, read_file, read_file_bytes, run_command,
+  start_command, write_file,
 }
 import ./models { Model }
 
@@ -119,4 +119,8 @@ test "a file that appears during a run isn't replaced" with scenarios {
     expect slow.wait_for_exit(1m) == 2
     expect bytes_of("out") == bytes_of("poem.cmc")
   })
+}
+
+test "of two runs with the same new output, only one succeeds" with scenarios {
+  with_tool(() => check_concurrent("compress poem out -m 256K", "decompress poem.cmc out"))
 }
