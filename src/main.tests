@@ -1,4 +1,5 @@
 // These tests run the real main on a simulated machine.
+import sim
 import tasks
 import server/scenarios {
   CommandResult, check_all_or_nothing, check_concurrent, read_file, read_file_bytes, run_command,
@@ -123,4 +124,29 @@ test "a file that appears during a run isn't replaced" with scenarios {
 
 test "of two runs with the same new output, only one succeeds" with scenarios {
   with_tool(() => check_concurrent("compress poem out -m 256K", "decompress poem.cmc out"))
+}
+
+// Plays another program, which takes the name if it's free. Returns whether it did.
+fn take_name(name: Str) -> Bool {
+  if read_file_bytes(name) is not none { return false }
+  write_file(name, "theirs")
+  true
+}
+
+test "whenever another program takes the output's name, its file is kept" with scenarios {
+  (command, source) =
+    each(("compress poem out -m 256K", "poem.cmc"), ("decompress poem.cmc out", "poem"))
+  operation = each(1..=25)
+  with_tool(() => {
+    (result, was_taken) =
+      sim.pause_at_file_operation(operation, 1m, () => run_command(command), _ => take_name("out"))
+    if operation == 25 { expect was_taken is none }  // So no operation was left out.
+
+    if was_taken == true {
+      expect read_file_bytes("out") == "theirs".bytes
+      expect result == refused(2, "the output already exists, and --force would replace it")
+    } else {
+      expect result == CommandResult {} and bytes_of("out") == bytes_of(source)
+    }
+  })
 }
