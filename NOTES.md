@@ -33,6 +33,9 @@
 - The input is never removed, replaced by its own output or added to. That includes a file that
   standard input or output is redirected to, but a pipe hides its source, and a shell's `>` empties
   the file before cmc starts.
+- Without `--force`, nothing that has the output's name is replaced, even if it appears during the
+  run. That includes a link that leads nowhere, and a file that's named as /dev/stdout or /dev/fd/N.
+- Of two runs with the same output, the later is refused as busy, unless both have `--force`.
 - Bytes after the end of an archive are refused, so archives can't be joined end to end.
 - If an archive turns out to be damaged, standard output or a pipe has already had the good blocks
   before the damage.

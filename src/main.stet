@@ -1,5 +1,9 @@
 // The cmc command. This is the only module that touches files.
+part output
+
 import cli
+import file_changes
+import file_details
 import io
 import settings
 import sockets
@@ -10,10 +14,8 @@ import ./framing { BadArchive }
 import ./memory { Memory, max_memory }
 import ./report { Report }
 
-// The only way that a file is changed is the one that writes it whole or not at all, and that's
-// only started once the output has been checked.
-claim never uses files except [files.read, io.save_or_print]
-claim before io.save_or_print(_, _) { check_output returned _ }
+// Files are only changed by `write_output`, whose own claims say when.
+claim never uses files except [files.read, write_output]
 
 // A slow, strong compressor. INPUT and OUTPUT can be - for standard input and output.
 type Command =
@@ -64,20 +66,6 @@ MemoryOption is FromText {
   }
 }
 
-table BadOutput | message: Str {
-  is_input      | "the output is the same file as the input"
-  exists        | "the output already exists, and --force would replace it"
-}
-
-fn check_output(input: Path?, output: Path?, force: Bool) {
-  // Either standard stream may be redirected to the other side's file.
-  source: Path = input else "/dev/stdin"
-  target: Path = output else "/dev/stdout"
-  if not (io.stat(target)?.kind is some(:file)) { return }
-  if io.is_same_file(source, target) { fail BadOutput.is_input }
-  if output is not none and not force { fail BadOutput.exists }
-}
-
 // Returns the next `count` bytes, or fewer at the end of the input.
 fn read_up_to(edit reader: io.Reader, count: Size) -> List<u8> {
   // This is where a long run notices a signal.
@@ -97,13 +85,7 @@ fn convert<E>(
   fill: fn(fn(Size) -> List<u8> fails io.Error, fn([u8]) fails io.Error) fails E | io.Error,
 ) {
   var reader = io.reader_or_stdin(input)
-  check_output(input, output, force)
-  io.save_or_print(output, write => {
-    fill(count => read_up_to(edit reader, count), write)
-
-    // That may have taken minutes, in which another run could have taken the name.
-    check_output(input, output, force)
-  })
+  write_output(input, output, force, write => fill(count => read_up_to(edit reader, count), write))
 }
 
 fn compress(options: Compress) {

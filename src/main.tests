@@ -87,7 +87,12 @@ test "a missing input is reported" with scenarios {
 }
 
 test "whatever fails, the output is the old one or the whole new one" with scenarios {
-  command = each("compress poem old -f -m 256K", "decompress poem.cmc old -f")
+  command = each(
+    "compress poem old -f -m 256K",
+    "decompress poem.cmc old -f",
+    "compress poem new -m 256K",
+    "decompress poem.cmc new",
+  )
   with_tool(() => {
     write_file("old", "replace me")
     check_all_or_nothing(command)
@@ -115,10 +120,21 @@ test "a file that appears during a run isn't replaced" with scenarios {
   with_tool(() => {
     slow = start_command("compress - out -m 256K")
     _ = tasks.sleep(1s)
-    expect run_command("compress poem out -m 256K") == CommandResult {}
+    write_file("out", bytes_of("poem.cmc"))
     slow.close_input()
     expect slow.wait_for_exit(1m) == 2
     expect bytes_of("out") == bytes_of("poem.cmc")
+  })
+}
+
+test "a run that's writing a new output keeps its name from a later run" with scenarios {
+  with_tool(() => {
+    slow = start_command("compress - out -m 256K")
+    _ = tasks.sleep(1s)
+    expect run_command("compress poem out -m 256K") == refused(2, "\"out\": it's busy")
+    slow.close_input()
+    expect slow.wait_for_exit(1m) == 0
+    expect run_command("decompress out -") == CommandResult {}
   })
 }
 

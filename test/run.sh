@@ -40,6 +40,18 @@ test "$code" = 2
 "$PROGRAM" decompress - back --force < small.cmc
 cmp small back
 
+# A new output can be in another folder, but a folder's name isn't taken for a file's.
+mkdir folder
+(umask 022 && "$PROGRAM" compress small folder/new -m 256K)
+cmp small.cmc folder/new
+ls -l folder/new | grep -q '^-rw-r--r--'
+for name in absent/ absent/. absent/new; do
+  code=0
+  "$PROGRAM" compress small "$name" -m 256K 2> message || code=$?
+  test "$code" = 2
+  test ! -e absent
+done
+
 # A run that's stopped leaves nothing behind. Its input never ends, so it can't finish first.
 mkdir stopped
 code=0
