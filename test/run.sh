@@ -17,6 +17,11 @@ test "$code" = 1
 grep -q 'the archive is incomplete' message
 test ! -e partial
 
+# A pipe that's named as the output still gets the blocks before the damage.
+seq 1 100 > good
+"$PROGRAM" compress good - -m 256K | head -c -1 > cut.cmc
+"$PROGRAM" decompress cut.cmc /dev/fd/3 3>&1 > /dev/null 2> message | cmp - good
+
 # The input isn't replaced by its own output, even if it comes by a link or as standard input.
 seq 1 100 | tee small > copy
 ln small hard
