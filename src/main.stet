@@ -82,7 +82,10 @@ fn convert<E>(
   input: Path?,
   output: Path?,
   force: Bool,
-  fill: fn(fn(Size) -> List<u8> fails io.Error, fn([u8]) fails io.Error) fails E | io.Error,
+  fill: fn(
+    fn(Size) -> List<u8> fails io.Error,
+    fn([u8]) fails io.Error,
+  ) fails E | BadArchive | io.Error,
 ) {
   var reader = io.reader_or_stdin(input)
   write_output(input, output, force, write => fill(count => read_up_to(edit reader, count), write))

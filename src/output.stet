@@ -26,12 +26,13 @@ fn check_output(input: Path?, output: Path?, force: Bool) -> Target {
   }
 }
 
-// An output file gets all that `fill` writes, or is left as it was.
+// A file gets all that `fill` writes, or is left as it was. A stream gets all that comes before an
+// archive's damage.
 fn write_output<E>(
   input: Path?,
   output: Path?,
   force: Bool,
-  fill: fn(fn([u8]) fails io.Error) fails E | io.Error,
+  fill: fn(fn([u8]) fails io.Error) fails E | BadArchive | io.Error,
 ) {
   // Both saves write a file whole or not at all, and neither starts until the output is checked.
   claim never uses files except [files.read, io.save_or_print, save_new_with]
@@ -45,14 +46,23 @@ fn write_output<E>(
   target = check_output(input, output, force)
   if output is some(path) and target is :missing and not force {
     save_new_with(path, fill) catch io.Error { reason: :exists, .. } { fail BadOutput.exists }
-  } else {
-    io.save_or_print(output, write => {
-      fill(write)
-
-      // That may have taken minutes, in which the input could have been moved to that name.
-      _ = check_output(input, output, force)
-    })
+    return
   }
+
+  var damage: BadArchive? = none
+  io.save_or_print(output, write => {
+    fill(write) catch BadArchive(problem) {
+      if target is not :stream { fail problem }
+
+      // Failing here would drop the good blocks that are still in a pipe's buffer.
+      damage = problem
+    }
+
+    // That may have taken minutes, in which the input could have been moved to that name.
+    _ = check_output(input, output, force)
+  })
+
+  if damage is some(problem) { fail problem }
 }
 
 // Like `io.save_with`, but fails with `exists` if anything has the name. The rename itself finds
