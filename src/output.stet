@@ -57,9 +57,6 @@ fn write_output<E>(
       // Failing here would drop the good blocks that are still in a pipe's buffer.
       damage = problem
     }
-
-    // That may have taken minutes, in which the input could have been moved to that name.
-    _ = check_output(input, output, force)
   })
 
   if damage is some(problem) { fail problem }
