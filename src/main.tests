@@ -51,6 +51,16 @@ test "a bad archive leaves the output as it was" with scenarios {
   })
 }
 
+test "a new output isn't left with just the blocks before the damage" with scenarios {
+  option = each("", " --force")
+  with_tool(() => {
+    write_file("short.cmc", bytes_of("poem.cmc")[..bytes_of("poem.cmc").size - 1])
+    expect run_command("decompress short.cmc new{option}")
+      == refused(1, "the archive is incomplete")
+    expect read_file_bytes("new") is none
+  })
+}
+
 test "a file is replaced only by force, and never by its own output" with scenarios {
   with_tool(() => {
     exists = refused(2, "the output already exists, and --force would replace it")

@@ -64,6 +64,15 @@ yes | timeout --preserve-status 2 "$PROGRAM" compress - stopped/out -m 1M 2> mes
 test "$code" = 143
 test -z "$(ls -A stopped)"
 
+# The same goes for Ctrl-C and a hangup, and for an input that never makes it wait.
+for signal in 1 2 15; do
+  code=0
+  timeout --preserve-status -s $signal 1 \
+    "$PROGRAM" compress /dev/zero stopped/out -m 1M 2> message || code=$?
+  test "$code" = $((128 + signal))
+  test -z "$(ls -A stopped)"
+done
+
 # This is the archive that archive.tests pins, where the mixer runs without vector instructions.
 seq 1 3000 | awk '{ print "line " $1 " of the Table, " $1 * $1 % 977 }' > table
 test "$("$PROGRAM" compress table - -m 256K | cksum)" = "1796629511 4033"
