@@ -39,8 +39,8 @@ fn write_output<E>(
   claim before save_new_with(_, _) { check_output returned _ }
 
   // Only this one can replace a file.
-  claim before io.save_or_print(_, _) {
-    last check_output returned target and (force or target is :stream)
+  claim before io.save_or_print(saved, _) {
+    last check_output(output: saved) returned target and (force or target is :stream)
   }
 
   target = check_output(input, output, force)
