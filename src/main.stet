@@ -2,8 +2,6 @@
 part output
 
 import cli
-import file_changes
-import file_details
 import io
 import settings
 import sockets

@@ -65,32 +65,36 @@ fn write_output<E>(
 // Like `io.save_with`, but fails with `exists` if anything has the name. The rename itself finds
 // that out, so there's no moment at which another program's new file could be replaced.
 fn save_new_with<E>(path: Path, fill: fn(fn([u8]) fails io.Error) fails E | io.Error) {
-  (folder, name) = open_parent(path)
-  options = file_changes.SaveOptions { mode: 0o666, overwrite: :nothing }
-  file_changes.with_uncommitted_file_in(folder, name, options, draft => {
-    var size: Size = 0
-    fill(bytes => {
-      draft.file.write_at(size, bytes) catch reason { fail io.error(path, reason) }
-      size = Size.of(size + bytes.size) else fail io.error(path, :too_large)
-    })
+  claim before Disk.draft(_, _, overwrite, _) { overwrite is :nothing }
+  claim before Disk.publish(_, _, _) { io.File.sync returned _ }
 
-    draft.commit()
-  })
-}
-
-// Returns a file's folder, and its name there. The folder is good for only that name, so the
-// program's limits needn't allow the rest of it.
-fn open_parent(path: Path) -> (io.Folder, Text) {
   name = path.name() else fail io.error(path, :invalid)
-  text = path.display()
-  (above, last) = text.cut_last('/')
-  if last == "" { fail io.error(path, :invalid) }
+  if path.display().ends_with("/") { fail io.error(path, :invalid) }
 
-  shown = if last is none { "." } else { above }  // This is only for messages.
+  // Unlike an `io.Folder`, this needs no right to the rest of the folder.
   folder = match Disk.open_to_change(:path(path)) {
-    :ok(handle) => file_details.folder_of(io.File.of(handle, shown))
+    :ok(handle) => handle
     :failed(reason) => fail io.error(path, reason)
   }
 
-  (folder, system.decode_file_name(name.bytes))
+  draft = match Disk.draft(folder, name.bytes, overwrite: :nothing, mode: none) {
+    :ok(handle) => io.File.of(handle, path.display())
+    :failed(reason) => fail io.error(path, reason)
+  }
+
+  {
+    fill(bytes => draft.add(bytes))
+    draft.sync()
+    match Disk.publish(draft.handle, even_if_canceled: false, stays_open: true) {
+      :done => {}
+      :failed(reason) => fail draft.error(reason)
+      :canceled => fail draft.error(:canceled)
+      else => fail draft.error(:other)
+    }
+  } catch failure {
+    _ = Disk.unlink(draft.handle)  // If this fails too, the next run removes the draft.
+    fail failure
+  }
+
+  as_cleanup(() => io.sync_parent(path))
 }
