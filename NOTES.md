@@ -1,13 +1,25 @@
 # Notes
 
 ## Open questions
+- **Should the format change, so that an archive records its file's length?** Rule 5 has a hole that
+  no reader can close. Only the running CRC-32 ties the blocks together, and zeros don't change a
+  CRC that has reached FFFFFFFF. So if a file is the bytes FF FF FF FF and then 768K of zeros, its
+  archive with the last block cut out of it is exactly the archive of a shorter file, and is
+  accepted. Merely cutting off an archive's end is always noticed. A version 2 could put the length
+  in the last block, but today's program couldn't read its archives.
 - **Must "the longest earlier match" be the longest of all?** Finding that takes an index that grows
   with the file, and the tables have to fit the chosen memory. So it is the longest among the match
   that is being followed and the latest places where the last 5, 12 and 24 bytes were seen, as far
   as the tables still remember them. Matches of 512 bytes or more count as equally long.
+  The index forgets sooner than the window does: at 16M, whose window is 2M, a second copy of 1M of
+  noise is almost free, but one of 1.5M costs nine tenths of its size. Indexing fewer places would
+  reach further, and would be a new format.
 - **What is a model's "contribution"?** Here it is the model's part of the bytes saved: each bit's
   saving is shared out in proportion to the models' weighted votes. It isn't what would be lost
   without that model, since the others would make up for some of it.
+- **Should a private file's archive be private?** A new output gets the usual permissions, so the
+  archive of a file with mode 600 is usually readable by everyone. gzip and xz copy the input's
+  mode.
 
 ## Rules that must always hold
 1. I get back exactly the file that I compressed, on any machine, with nothing but the archive.
@@ -35,9 +47,10 @@
   the file before cmc starts.
 - Without `--force`, nothing that has the output's name is replaced, even if it appears during the
   run. That includes a link that leads nowhere, and a file that's named as /dev/stdout or /dev/fd/N.
-- Of two runs with the same output, the later is refused as busy, unless both have `--force`.
+- Of two runs with the same new output, the later is refused as busy, unless both have `--force`.
 - Bytes after the end of an archive are refused, so archives can't be joined end to end.
 - If an archive turns out to be damaged, standard output or a pipe has already had the good blocks
   before the damage.
 - A run that's killed outright, or runs out of memory, can leave a hidden temporary file beside the
-  output. The next run with that output removes it.
+  output. So can Ctrl-C, if the tables take over 5 more seconds to set up, as many GB may. The next
+  run with that output removes it.

@@ -77,8 +77,10 @@ The proofs assume that memory doesn't run out.
   predictor allocates nothing after that. At 64 bytes a bucket, and with 96K set aside for the
   tables of a fixed size, the plan never adds up to more than the chosen memory. How it divides the
   memory is proved too, for every size, since saved archives depend on that.
-- **Files are changed in only one way,** by the library's save, which writes a file whole or not at
-  all, and only after the output has been checked. The save and the check themselves are tested.
+- **Files are changed only by two saves, and only after a check of the output.** Without `--force`,
+  the one that can replace a file is used only if the check found a stream, such as a pipe. The
+  other asks the system to replace nothing. What the check finds, and that a save writes a file
+  whole or not at all, are only tested.
 
 ## What's only tested, or checked at run time
 - **The loops that read and write blocks,** and their counts of bytes, are tested on generated
@@ -91,12 +93,15 @@ The proofs assume that memory doesn't run out.
 - **Damage** is checked on every run, by each block's size and CRC-32, before the block is written.
   It's proved that a block can't be returned without passing that check, and that decompressing only
   succeeds after the archive's end. But about one random change in 4 billion keeps its CRC, and a
-  forger can always make one that does. Tests change each byte of an archive, cut it at each byte,
-  and drop, swap and repeat its blocks.
+  forger can always make one that does. In a few files, so does losing or repeating a whole block of
+  zeros (see NOTES.md). Tests change each byte of an archive, cut it at each byte, and drop, swap
+  and repeat its blocks. test/rescue.py checks that a stream gets the blocks before the damage.
 - **That a bucket takes 64 bytes, and the fixed tables 96K at most,** is tested.
   `slow/large.py PROGRAM` measures the peak memory on a large file.
 - **That a failed run leaves the output as it was** is tested with simulated kills, power cuts and
   disk failures.
+- **That the input is never written to** is tested for each way of naming it, in test/same_file.py.
+  That a file which appears during a run is kept is tested at each of the run's file operations.
 - **How well the models and the mixer predict** is tested, against plain versions where they have
   one.
 - **The report's figures,** and that asking for it doesn't change the archive, are tested. Some of
