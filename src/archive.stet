@@ -88,6 +88,9 @@ fn Progress.pack(edit self, edit report: Report?, block: [u8]) -> List<u8> {
 }
 
 fn Progress.read_block<E>(edit self, read: fn(Size) -> List<u8> fails E) -> List<u8> {
+  // There's no way around the check of the block's size and checksum.
+  claim if succeeds { last Progress.unpack returned block and result == block }
+
   header = BlockHeader.decode(read(framing.block_header_size))
   payload = read(header.payload_size)
   if payload.size < header.payload_size { fail BadArchive.truncated }
