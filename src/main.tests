@@ -1,4 +1,5 @@
 // These tests run the real main on a simulated machine.
+import codec
 import sim
 import tasks
 import server/scenarios {
@@ -38,6 +39,54 @@ test "a dash is standard input or output" with scenarios {
     expect bytes_of("piped.cmc") == bytes_of("poem.cmc")
     expect run_command("decompress - -", input: bytes_of("poem.cmc"))
       == CommandResult { stdout: poem }
+  })
+}
+
+test "a file that repeats itself comes back on standard output" with scenarios {
+  with_tool(() => {
+    note = "The key is under the third pot.\n".repeat(3)
+    write_file("note.txt", note)
+    expect run_command("compress note.txt note.cmc -m 1M") == CommandResult {}
+    expect run_command("decompress note.cmc -") == CommandResult { stdout: note }
+  })
+}
+
+fn hex(parts: [Str]) -> List<u8> { codec.from_hex(parts.join("")) else panic("it's hex") }
+
+// Version 1 of the format wrote these.
+const old_header = "434d430100100500000000001a521174"
+
+test "a version 1 archive with a stored block opens, unless it has lost its end" with scenarios {
+  block = "1000000010000000097361524b657074206f6e206461792033362e0a"
+  text = "Kept on day 36.\n"
+  with_tool(() => {
+    write_file("old.cmc", hex([old_header, block, "000000000000000009736152"]))
+    expect run_command("decompress old.cmc -") == CommandResult { stdout: text }
+
+    write_file("old.cmc", hex([old_header, block]))
+    expect run_command("decompress old.cmc -")
+      == CommandResult { ..refused(1, "the archive is incomplete"), stdout: text }
+  })
+}
+
+test "a version 1 archive with a coded block opens, unless that's repeated" with scenarios {
+  (block, end) = ("23000000090000000f4f753edb81772522c6bd5026", "00000000000000000f4f753e")
+  text = "0x".repeat(17) + "\n"
+  with_tool(() => {
+    expect run_command("decompress - -", input: hex([old_header, block, end]))
+      == CommandResult { stdout: text }
+
+    write_file("old.cmc", hex([old_header, block, block, end]))
+    expect run_command("decompress old.cmc -")
+      == CommandResult { ..refused(1, "the archive is damaged"), stdout: text }
+  })
+}
+
+test "an archive of a later version is refused as that" with scenarios {
+  with_tool(() => {
+    write_file("later.cmc", hex(["434d437f000c040000000000426f5227", "000000000000000000000000"]))
+    expect run_command("decompress later.cmc -")
+      == refused(1, "the archive is in a format that this version can't read")
   })
 }
 
