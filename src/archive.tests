@@ -120,6 +120,68 @@ test "an archive whose blocks are swapped or repeated is refused" {
   expect noise(30).starts_with(written)
 }
 
+// A block of 8 bytes. A sealed one brings the file's CRC-32 to FFFFFFFF, where zeros leave it, so
+// many of these files have the same checksum after several blocks.
+type Filling = noisy(u64) | sealed(u32) | zeros
+
+fn file_of(fillings: [Filling]) -> List<u8> {
+  var file = List<u8>()
+  for filling in fillings {
+    match filling {
+      :noisy(bits) => file.put_le64(bits)
+      :sealed(bits) => {
+        file.put_le32(bits)
+        file.put_le32(~crc32(0, file))
+      }
+      :zeros => file.put_le64(0)
+    }
+  }
+
+  file
+}
+
+// Returns an archive's header, and its blocks. The last is the one that ends it.
+fn pack_apart(file: [u8], block_size: BlockSize) -> (List<u8>, List<List<u8>>) {
+  var source = Source { rest: file }, parts = List<List<u8>>(), report: Report? = none
+  _ = compress(min_memory, edit report, n => source.read(n), part => parts.push(part), block_size)
+  header = parts.remove(0)
+  (header, parts)
+}
+
+type Mishap = lose(u8) | repeat(u8, u8) | swap(u8, u8)
+
+test "any archive is refused once its blocks are lost, repeated or moved" (
+  fillings: List<Filling>,
+  mishaps: List<Mishap>,
+) {
+  file = file_of(fillings.first_items(6))
+  (header, blocks) = pack_apart(file, 8)
+  intact = List.filled_by(blocks.size, number => number)
+  var order = copy intact
+  for mishap in mishaps.first_items(3) {
+    count = order.size
+    if count == 0 { break }
+    match mishap {
+      :lose(at) => _ = order.remove(Int(at) % count)
+      :repeat(from, to) => order.insert(Int(to) % (count + 1), order[Int(from) % count])
+      :swap(first, second) => order.swap(Int(first) % count, Int(second) % count)
+    }
+  }
+
+  var packed = copy header, written = List<u8>()
+  for number in order { packed.extend(blocks[number]) }
+  if order == intact {
+    unpack_into(edit written, packed)
+  } else {
+    expect unpack_into(edit written, packed) fails BadArchive(_)
+  }
+
+  // What was written is just the blocks before the first that's out of place.
+  var in_place = 0
+  while order.get(in_place) == in_place { in_place += 1 }
+  expect written == file.first_items(8 * in_place)
+}
+
 test "bytes after the end are refused" {
   expect unpack(pack("abc") + [0]) fails BadArchive(:trailing_bytes)
 }

@@ -32,6 +32,29 @@ pub fn round_trips(size: Memory, blocks: [Block], take report: Report?, next: [u
   true
 }
 
+// Whatever the file holds, a decoder that's waiting for block number `due` refuses each of the
+// archive's other blocks, and that includes the empty one that ends it. So the first block that's
+// lost, repeated or out of order stops it.
+//
+// It stands where the encoder stood before that block, as `round_trips` shows that it would.
+pub fn refuses_stray(size: Memory, blocks: [Block], due: Size, stray: Size, next: [u8]) -> Bool {
+  require due < blocks.size, stray < blocks.size, stray != due
+  proved require every at in 0..blocks.size - 1 { not blocks[at].is_empty() }
+  claim result
+
+  var sender = Progress(size), receiver = copy sender, offered = List<u8>(), report: Report? = none
+  for at, block in blocks {
+    if at == due { receiver = copy sender }
+    packed = sender.pack(edit report, block)
+    if at == stray { offered = packed }
+  }
+
+  input = offered[..] + next
+  var source = Source { rest: input }
+  _ = receiver.read_block(count => source.read(count)) catch _ { return true }
+  false
+}
+
 // An input that's held in memory.
 type Source { rest: [u8] }
 
