@@ -1,12 +1,6 @@
 # Notes
 
 ## Open questions
-- **Should the format change, so that an archive records its file's length?** Rule 5 has a hole that
-  no reader can close. Only the running CRC-32 ties the blocks together, and zeros don't change a
-  CRC that has reached FFFFFFFF. So if a file is the bytes FF FF FF FF and then 768K of zeros, its
-  archive with the last block cut out of it is exactly the archive of a shorter file, and is
-  accepted. Merely cutting off an archive's end is always noticed. A version 2 could put the length
-  in the last block, but today's program couldn't read its archives.
 - **Must "the longest earlier match" be the longest of all?** Finding that takes an index that grows
   with the file, and the tables have to fit the chosen memory. So it is the longest among the match
   that is being followed and the latest places where the last 5, 12 and 24 bytes were seen, as far
@@ -26,9 +20,12 @@
 2. No bit is ever given zero probability, so any file at all can be compressed.
 3. The tables never take more memory than I chose, however long the file is.
 4. When a table is full, the least-used entry among those probed gives way, and no other.
-5. A damaged or incomplete archive is refused, and is never passed off as my file.
+5. A damaged or incomplete archive is refused, and is never passed off as my file. That includes one
+   whose blocks were lost, repeated or reordered, whatever the file holds. README.md gives the limit
+   of version 1's archives.
 6. A run that fails leaves my files as they were.
 7. The report adds up to what was really saved, and asking for it doesn't change the archive.
+8. The archives that I already have still give back my files.
 
 ## Other rules
 - A table is full, for a given key, when the key's bucket is. That's 3 entries for a context, and 8
@@ -38,7 +35,7 @@
   two within a sixth of the memory, up to 2G.
 - A word is a run of ASCII letters, in either case, and bytes above 127. A line ends at LF, and
   columns count bytes.
-- An archive is never larger than its file by more than 28 bytes, plus 12 for each block of 256K.
+- An archive is never larger than its file by more than 36 bytes, plus 20 for each block of 256K.
 - The units K, M and G are powers of 1,024, and a size with no unit is in bytes.
 - An archive holds one file's bytes, and not its name, permissions or times. A new output gets the
   usual permissions for a new file.
@@ -50,7 +47,7 @@
 - Of two runs with the same new output, the later is refused as busy, unless both have `--force`.
 - Bytes after the end of an archive are refused, so archives can't be joined end to end.
 - If an archive turns out to be damaged, standard output or a pipe has already had the good blocks
-  before the damage.
+  before the damage, and nothing else.
 - A run that's killed outright, or runs out of memory, can leave a hidden temporary file beside the
   output. So can Ctrl-C, if the tables take over 5 more seconds to set up, as many GB may. The next
   run with that output removes it.

@@ -26,6 +26,14 @@ Either direction takes 1.5 to 2 seconds for each MB. With the default memory, in
 | Part of an executable | 2,000,000 | 879,104 | 763,000 |
 | Go source code | 35,647,769 | 4,288,408 | 3,029,511 |
 
+## Older archives
+cmc writes version 2 of its format, where each block records its position in the file. Older builds
+can't read that. Version 1's archives still open, but only a running CRC-32 keeps their blocks in
+order. So where a file has the same CRC at the ends of two blocks, what lies between them can be lost
+or repeated unnoticed, and two such stretches can be swapped. That's rare by chance, but it's so for
+the bytes FF FF FF FF followed by zeros. To get the full check, decompress the archive and compress
+it again. An archive's fourth byte is its version.
+
 ## The report
 This is for *Opticks*.
 
@@ -62,12 +70,16 @@ saving, by its weighted votes, and is negative if they did more harm than good.
 ## What's proved
 The proofs assume that memory doesn't run out.
 
-- **Every block of a file comes back.** For any memory size and any blocks, stored or coded, with or
-  without a report, the decoder accepts the header and each block as they were written, returns the
-  same bytes, and stops reading just where each one ends. That covers the predictor, the coder, the
-  checksums and the framing. It stops at the two loops that pass blocks to and from the files.
+- **Every block of a file comes back.** For either version of the format, any memory size and any
+  blocks, stored or coded, with or without a report, the decoder accepts the header and each block
+  as they were written, returns the same bytes, and stops reading just where each one ends. That
+  covers the predictor, the coder, the checksums and the framing. It stops at the two loops that
+  pass blocks to and from the files.
+- **A block that's out of place is refused.** In a version 2 archive of up to 2^38 blocks, whatever
+  the file holds, the decoder refuses each of the archive's blocks but the one that's due, and that
+  includes the one that ends it. This too stops at the two loops.
 - **Nothing in a file or an archive can make the coding of a block panic or hang,** and that
-  includes the models and the mixer. No block grows by more than its header of 12 bytes.
+  includes the models and the mixer. No block grows by more than its header of 20 bytes.
 - **No bit is given zero probability.** The coder leaves room for both bits at every probability
   that its type allows, and that type leaves out 0 and 1.
 - **The least-used entry gives way.** A lookup in either table finds the entry that has its key's
@@ -87,15 +99,14 @@ The proofs assume that memory doesn't run out.
   files, and on real files and pipes.
 - **That saved archives stay readable** is tested, since the round trip would still be proved if
   both sides changed together. test/pinned.py pins four archives of up to 3.4 MB of text and binary
-  data, at memory sizes from 256K to 1G. A smaller one is pinned with and without vector
+  data, at memory sizes from 256K to 1G, in both versions. A smaller one is pinned with and without vector
   instructions. Other tests pin limits that those don't reach, such as the mixer's weights. No test
   has a file over 4 GB, or runs on another kind of machine.
-- **Damage** is checked on every run, by each block's size and CRC-32, before the block is written.
+- **Damage** is checked on every run, by each block's position, size and CRC-32, before the block is written.
   It's proved that a block can't be returned without passing that check, and that decompressing only
   succeeds after the archive's end. But about one random change in 4 billion keeps its CRC, and a
-  forger can always make one that does. In a few files, so does losing or repeating a whole block of
-  zeros (see NOTES.md). Tests change each byte of an archive, cut it at each byte, and drop, swap
-  and repeat its blocks. test/rescue.py checks that a stream gets the blocks before the damage.
+  forger can always make one that does. Tests change each byte of an archive, cut it at each byte, and drop, swap
+  and repeat its blocks, even in files whose CRC recurs. test/rescue.py checks that a stream gets the blocks before the damage.
 - **That a bucket takes 64 bytes, and the fixed tables 96K at most,** is tested.
   `slow/large.py PROGRAM` measures the peak memory on a large file.
 - **That a failed run leaves the output as it was** is tested with simulated kills, power cuts and

@@ -5,7 +5,7 @@ part archive_proof
 
 import crc { crc32 }
 import ./coder { Cursor, Decoder, Encoder }
-import ./framing { BadArchive, BlockHeader, BlockSize, max_block_size }
+import ./framing { BadArchive, BlockHeader, BlockSize, Header, Version, max_block_size }
 import ./memory { Memory }
 import ./predictor { Predictor }
 import ./probability { Bit }
@@ -23,8 +23,9 @@ pub fn compress<E>(
 ) -> Sizes {
   require block_size > 0
 
-  write(framing.encode_header(size))
-  var progress = Progress(size), sizes = Sizes { file: 0, archive: framing.header_size }
+  header = Header { version: framing.latest_version, memory: size }
+  write(header.encode())
+  var progress = Progress(header), sizes = Sizes { file: 0, archive: framing.header_size }
   loop {
     block = read(block_size)
     packed = progress.pack(edit report, block)
@@ -39,7 +40,7 @@ pub fn compress<E>(
 // The archive was made with more memory than the caller allows.
 pub data NeedsMemory { size: Memory }
 
-// Writes each block only after its checksum has matched.
+// Writes each block only after its position and its checksum have matched.
 pub fn decompress<E>(limit: Memory, read: fn(Size) -> List<u8> fails E, write: fn([u8]) fails E) {
   claim never panics
 
@@ -57,14 +58,26 @@ pub fn decompress<E>(limit: Memory, read: fn(Size) -> List<u8> fails E, write: f
 }
 
 // All that either side carries from one block to the next.
-type Progress { predictor: Predictor, checksum: u32 = 0 }
+type Progress {
+  version: Version,
+  predictor: Predictor,
+  checksum: u32 = 0,
+  position: Size = 0,  // The file's bytes so far. Like the window's count, it stops at 2^56.
+}
 
-fn Progress.new(size: Memory) -> Progress { Progress { predictor: Predictor(size) } }
+fn Progress.new(header: Header) -> Progress {
+  Progress { version: header.version, predictor: Predictor(header.memory) }
+}
+
+// What the next block's header has for its position.
+fn Progress.recorded_position(self) -> Size? {
+  if @version.has_positions { @position } else { none }
+}
 
 fn read_header<E>(limit: Memory, read: fn(Size) -> List<u8> fails E) -> Progress {
-  size = framing.decode_header(read(framing.header_size))
-  if size > limit { fail NeedsMemory { size } }
-  Progress(size)
+  header = Header.decode(read(framing.header_size))
+  if header.memory > limit { fail NeedsMemory { size: header.memory } }
+  Progress(header)
 }
 
 // Returns the next block as the archive has it, with its header.
@@ -73,25 +86,33 @@ fn Progress.pack(edit self, edit report: Report?, block: [u8]) -> List<u8> {
   claim is_packed(result, old self, block) and identical(self, (old self).after(block))
 
   // However badly it's predicted, a block grows by no more than its header.
-  claim result.size <= block.size + 12
+  claim result.size <= block.size + if @version is :v1 { 12 } else { 20 }
   claim never panics
   claim terminates
 
   @checksum = crc32(@checksum, block)
   coded = encode_block(edit @predictor, edit report, block)
   payload = if framing.is_coded(coded.size, block.size) { coded[..] } else { block[..] }
-  header = BlockHeader { size: block.size, payload_size: payload.size, checksum: @checksum }
+  header = BlockHeader {
+    size: block.size,
+    payload_size: payload.size,
+    checksum: @checksum,
+    position: @recorded_position(),
+  }
+
+  @position = @position.plus_capped(block.size)
   var packed = header.encode()
   packed.extend(payload)
-  prove packed[..12] == header.encode() and packed[12..] == payload
+  spec split = @version.block_header_size()
+  prove packed[..split] == header.encode() and packed[split..] == payload
   packed
 }
 
 fn Progress.read_block<E>(edit self, read: fn(Size) -> List<u8> fails E) -> List<u8> {
-  // There's no way around the check of the block's size and checksum.
+  // There's no way around the check of the block's position, size and checksum.
   claim if succeeds { last Progress.unpack returned block and result == block }
 
-  header = BlockHeader.decode(read(framing.block_header_size))
+  header = BlockHeader.decode(read(@version.block_header_size()), @version)
   payload = read(header.payload_size)
   if payload.size < header.payload_size { fail BadArchive.truncated }
   @unpack(header, payload)
@@ -112,10 +133,15 @@ fn Progress.unpack(edit self, header: BlockHeader, take payload: List<u8>) -> Li
       and header.checksum == crc32(old @checksum, result)
   }
 
+  // From version 2 on, the block also has to start just where the last one ended.
+  claim if succeeds and old @version is not :v1 { header.position == old @position }
+
   claim never panics
   claim terminates
 
+  if header.position != @recorded_position() { fail BadArchive.damaged }
   block = restore_block(edit @predictor, payload, header.size)
+  @position = @position.plus_capped(block.size)
   @checksum = crc32(@checksum, block)
   if @checksum != header.checksum { fail BadArchive.damaged }
   block

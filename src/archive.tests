@@ -14,6 +14,24 @@ fn pack(file: [u8], block_size: BlockSize = max_block_size, size: Memory = min_m
   packed
 }
 
+// Rewrites an archive as version 1 had it, which differs only in having no positions.
+fn as_version_1(packed: [u8]) -> List<u8> {
+  var older = concat(["CMC", [1], packed[4..12]]), at = 16
+  older.put_le32(crc32(0, older))
+  while at < packed.size {
+    payload = packed[at + 20..][..Int(packed.load_le32(at + 4))]
+    older.extend(concat([packed[at..at + 12], payload]))
+    at += 20 + payload.size
+  }
+
+  older
+}
+
+fn pack_as(version: Version, file: [u8], block_size: BlockSize) -> List<u8> {
+  packed = pack(file, block_size)
+  if version is :v1 { as_version_1(packed) } else { packed }
+}
+
 fn unpack_into(edit file: List<u8>, packed: [u8], limit: Memory = max_memory) {
   var source = Source { rest: packed }
   decompress(limit, count => source.read(count), bytes => file.extend(bytes))
@@ -45,11 +63,13 @@ test "any file comes back, with any memory and block size" (
     }
   }
 
-  expect unpack(pack(file, block_size: Int(step) + 1, size: min_memory + extra)) == file
+  packed = pack(file, block_size: Int(step) + 1, size: min_memory + extra)
+  expect unpack(packed) == file
+  expect unpack(as_version_1(packed)) == file
 }
 
-test "the proved round trip runs" (blocks: List<Block>, next: List<u8>) {
-  expect round_trips(min_memory, blocks.first_items(3), Report(), next)
+test "the proved round trip runs" (version: Version, blocks: List<Block>, next: List<u8>) {
+  expect round_trips(Header { version, memory: min_memory }, blocks.first_items(3), Report(), next)
 }
 
 test "files that end at or near the edge of a block come back" {
@@ -84,13 +104,13 @@ test "a file that overfills the tables comes back" {
 }
 
 test "noise grows by only the headers" {
-  expect pack([]).size == 28
-  expect pack(noise(3000), block_size: 1000).size == 3000 + 28 + 3 * 12
+  expect pack([]).size == 36
+  expect pack(noise(3000), block_size: 1000).size == 3000 + 36 + 3 * 20
 }
 
 test "an archive with any byte changed is refused, and no wrong byte is written" {
   file = mixed_sample()
-  var packed = pack(file, block_size: 40), written = List<u8>()
+  var packed = pack_as(each(Version.all), file, 40), written = List<u8>()
   expect packed.contains(noise(40)) and not packed.contains(prose(40))
   packed[each(0..packed.size)] ^= each(1, 0x80)
   expect unpack_into(edit written, packed) fails BadArchive(_)
@@ -98,24 +118,26 @@ test "an archive with any byte changed is refused, and no wrong byte is written"
 }
 
 test "an archive that's cut short anywhere is refused" {
-  packed = pack(mixed_sample(), block_size: 40)
+  packed = pack_as(each(Version.all), mixed_sample(), 40)
   expect unpack(packed[..each(3..packed.size)]) fails BadArchive(:truncated)
 }
 
 test "an archive that has lost a whole block is refused" {
-  packed = pack(noise(30), block_size: 10)
-  start = 16 + 22 * each(0..3)
-  expect unpack(concat([packed[..start], packed[start + 22..]])) fails BadArchive(:damaged)
+  (version, size) = each((Version.v1, 22), (Version.v2, 30))
+  packed = pack_as(version, noise(30), 10)
+  start = 16 + size * each(0..3)
+  expect unpack(concat([packed[..start], packed[start + size..]])) fails BadArchive(:damaged)
 }
 
 test "an archive whose blocks are swapped or repeated is refused" {
-  packed = pack(noise(30), block_size: 10)
+  (version, size) = each((Version.v1, 22), (Version.v2, 30))
+  packed = pack_as(version, noise(30), 10)
   order = [each(0..3), each(0..3), each(0..3)]
   if order == [0, 1, 2] { return }
 
   var shuffled = copy packed[..16], written = List<u8>()
-  for block in order { shuffled.extend(packed[16 + 22 * block..][..22]) }
-  shuffled.extend(packed[16 + 22 * 3..])
+  for block in order { shuffled.extend(packed[16 + size * block..][..size]) }
+  shuffled.extend(packed[16 + size * 3..])
   expect unpack_into(edit written, shuffled) fails BadArchive(:damaged)
   expect noise(30).starts_with(written)
 }
@@ -183,7 +205,7 @@ test "any archive is refused once its blocks are lost, repeated or moved" (
 }
 
 test "bytes after the end are refused" {
-  expect unpack(pack("abc") + [0]) fails BadArchive(:trailing_bytes)
+  expect unpack(pack_as(each(Version.all), "abc", 10) + [0]) fails BadArchive(:trailing_bytes)
 }
 
 test "the caller can limit the memory that an archive asks for" {
@@ -192,10 +214,17 @@ test "the caller can limit the memory that an archive asks for" {
   expect unpack(packed, limit: 299_999) fails NeedsMemory { size: 300_000 }
 }
 
-test "a made-up payload is refused" (payload: List<u8>, extra: u8) {
-  header = BlockHeader { size: payload.size + 1 + extra, payload_size: payload.size, checksum: 1 }
+test "a made-up payload is refused" (version: Version, payload: List<u8>, extra: u8) {
+  position: Size? = if version.has_positions { 0 } else { none }
+  header = BlockHeader {
+    size: payload.size + 1 + extra,
+    payload_size: payload.size,
+    checksum: 1,
+    position,
+  }
+
   expect unpack(concat([
-    framing.encode_header(min_memory),
+    Header { version, memory: min_memory }.encode(),
     header.encode(),
     payload,
   ])) fails BadArchive(:damaged)
@@ -218,8 +247,8 @@ test "a report covers every block, and doesn't change the archive" {
   text = (report else panic("it was asked for")).text(sizes.file, sizes.archive)
   expect saved_in_row(text, "total") == 3000 - packed.size
 
-  // Headers take 64 bytes, each block's code ends with 3 or 4 more, and each of 14 rows is rounded.
-  expect 64 + 9 - 7 <= -saved_in_row(text, "format") <= 64 + 12 + 7
+  // Headers take 96 bytes, each block's code ends with 3 or 4 more, and each of 14 rows is rounded.
+  expect 96 + 9 - 7 <= -saved_in_row(text, "format") <= 96 + 12 + 7
 }
 
 fn saved_in_row(report: Str, title: Str) -> Int {
@@ -229,11 +258,14 @@ fn saved_in_row(report: Str, title: Str) -> Int {
 }
 
 // A round trip can't notice a change to the predictions, but it would make every saved archive
-// unreadable. If the change is meant, raise the version in framing.stet. test/run.sh expects the
+// unreadable. If the change is meant, add a version in framing.stet. test/run.sh expects the
 // same archive from the built program, whose vector code the tests don't run.
 test "the format hasn't changed" {
   var text = ""
   for line in 1..=3000 { text.add("line {line} of the Table, {line * line % 977}\n") }
   packed = pack(text)
-  expect packed.size == 4033 and crc32(0, packed) == 0x2b1d286e
+  expect packed.size == 4049 and crc32(0, packed) == 0xe2194d6f
+
+  older = as_version_1(packed)
+  expect older.size == 4033 and crc32(0, older) == 0x2b1d286e
 }

@@ -3,19 +3,19 @@ part of archive
 
 pub type Block = List<u8> where it.size <= max_block_size
 
-// For any memory size and any blocks, with or without a report: the decoder accepts the header and
-// each block as they were written, and returns the same bytes. It stops reading just where each one
-// ends, whatever comes `next`.
+// For either version, any memory size and any blocks, with or without a report: the decoder accepts
+// the header and each block as they were written, and returns the same bytes. It stops reading just
+// where each one ends, whatever comes `next`.
 //
 // This makes the calls that `compress` and `decompress` make, but takes turns. Their own loops,
 // which pass the bytes to and from the files, are only tested.
-pub fn round_trips(size: Memory, blocks: [Block], take report: Report?, next: [u8]) -> Bool {
+pub fn round_trips(header: Header, blocks: [Block], take report: Report?, next: [u8]) -> Bool {
   claim result
 
-  start = framing.encode_header(size) + next
+  start = header.encode() + next
   var source = Source { rest: start }
-  var sender = Progress(size)
-  var receiver = read_header(size, count => source.read(count)) catch _ { return false }
+  var sender = Progress(header)
+  var receiver = read_header(header.memory, count => source.read(count)) catch _ { return false }
   if source.rest != next { return false }
 
   for block in blocks {
@@ -24,7 +24,9 @@ pub fn round_trips(size: Memory, blocks: [Block], take report: Report?, next: [u
     packed = sender.pack(edit report, block)
     input = packed[..] + next
     var later = Source { rest: input }
-    prove input[..12] == packed[..12] and input[12..][..packed.size - 12] == packed[12..]
+    spec split = sender.version.block_header_size()
+    prove input[..split] == packed[..split]
+    prove input[split..][..packed.size - split] == packed[split..]
     restored = receiver.read_block(count => later.read(count)) catch _ { return false }
     if restored != block or later.rest != next { return false }
   }
@@ -39,18 +41,32 @@ pub fn round_trips(size: Memory, blocks: [Block], take report: Report?, next: [u
 // It stands where the encoder stood before that block, as `round_trips` shows that it would.
 pub fn refuses_stray(size: Memory, blocks: [Block], due: Size, stray: Size, next: [u8]) -> Bool {
   require due < blocks.size, stray < blocks.size, stray != due
+  require blocks.size <= (1 << 56) / max_block_size  // So the file has at most 2^56 bytes.
   proved require every at in 0..blocks.size - 1 { not blocks[at].is_empty() }
   claim result
 
-  var sender = Progress(size), receiver = copy sender, offered = List<u8>(), report: Report? = none
+  var sender = Progress(Header { version: framing.latest_version, memory: size })
+  var receiver = copy sender, offered = List<u8>(), report: Report? = none
+  spec var stray_position: Size = 0
   for at, block in blocks {
+    invariant sender.version is :v2 and receiver.version is :v2
+    invariant sender.position <= at * max_block_size
+    invariant if stray < at { has_position(offered, stray_position) }
+
+    // Each block but the last moves the position on, so no two have the same.
+    invariant if due < at < blocks.size { receiver.position < sender.position }
+    invariant if stray < at < blocks.size { stray_position < sender.position }
+    invariant if due < at and stray < at { receiver.position != stray_position }
+
     if at == due { receiver = copy sender }
+    spec stray_position = if at == stray { sender.position } else { stray_position }
     packed = sender.pack(edit report, block)
     if at == stray { offered = packed }
   }
 
   input = offered[..] + next
   var source = Source { rest: input }
+  prove input[..20] == offered[..20]
   _ = receiver.read_block(count => source.read(count)) catch _ { return true }
   false
 }
@@ -66,21 +82,35 @@ fn Source.read(edit self, count: Size) -> List<u8> {
 
 spec fn Progress.after(self, block: [u8]) -> Progress {
   Progress {
+    version: @version,
     predictor: predictor_after(@predictor, block, 8 * block.size),
     checksum: crc.crc32_of(@checksum, block),
+    position: min(@position + block.size, 1 << 56),
   }
 }
 
 // Whether `packed` is a header and a payload that stand for `block`.
 spec fn is_packed(packed: [u8], start: Progress, block: [u8]) -> Bool {
-  if packed.size < 12 { return false }
-  header = BlockHeader.decode(packed[..12]) catch _ { return false }
-  stands_for(header, packed[12..], start, block)
+  split = start.version.block_header_size()
+  if packed.size < split { return false }
+  header = BlockHeader.decode(packed[..split], start.version) catch _ { return false }
+  stands_for(header, packed[split..], start, block)
+}
+
+spec fn has_position(packed: [u8], position: Size) -> Bool {
+  if packed.size < 20 { return false }
+  header = BlockHeader.decode(packed[..20], :v2) catch _ { return false }
+  header.position == position
 }
 
 spec fn stands_for(header: BlockHeader, payload: [u8], start: Progress, block: [u8]) -> Bool {
   header.size == block.size
     and header.payload_size == payload.size
+    and if start.version is :v1 {
+      header.position is none
+    } else {
+      header.position == start.position
+    }
     and header.checksum == start.after(block).checksum
     and if payload.size < block.size {
       is_code_of(payload, start.predictor, block)

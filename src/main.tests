@@ -8,7 +8,7 @@ import server/scenarios {
 }
 import ./models { Model }
 
-// This is long enough to repay the 40 bytes of headers.
+// This is long enough to repay the 56 bytes of headers.
 const poem = "The rain in Spain\nstays mainly in the plain.\n".repeat(4)
 
 // Runs a test's commands on a machine that has the files poem and poem.cmc.
@@ -171,7 +171,7 @@ test "the report names every model, and doesn't change the archive" with scenari
 test "an empty file has a report too" with scenarios {
   with_tool(() => {
     report = run_command("compress - empty.cmc -m 256K -r").stderr
-    expect report.ends_with("\n0 bytes became 28.\n") and not report.contains("NaN")
+    expect report.ends_with("\n0 bytes became 36.\n") and not report.contains("NaN")
   })
 }
 

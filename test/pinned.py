@@ -1,12 +1,15 @@
 #!/usr/bin/env python3
-"""Checks that $PROGRAM still writes, and reads, the archives that version 1 of the format wrote.
+"""Checks that $PROGRAM still reads the archives that version 1 of the format wrote, and that it
+writes and reads the same ones with version 2's positions added.
 
 A round trip can't notice a change to the predictions, but saved archives would become unreadable.
-So don't update a digest here unless you also raise the version in src/framing.stet.
+So don't update a digest here unless you also add a version in src/framing.stet.
 """
 import hashlib
 import os
+import struct
 import subprocess
+import zlib
 from concurrent.futures import ThreadPoolExecutor
 
 K = 1 << 10
@@ -52,7 +55,7 @@ def distant():
     return mixed() + bytes(2700 * K) + noise("stored", 16 * K) + wide_table(100)
 
 
-# The file, the options, and the archive's size and the start of its SHA-256.
+# The file, the options, and the size and the start of the SHA-256 of version 1's archive.
 PINS = [
     (distant(), [], 271_867, "7864d8090d17ba22"),
     (mixed(), ["--memory=256K"], 353_428, "8dceb29a6216d3c8"),
@@ -66,12 +69,31 @@ def run(data, command, *options):
     return subprocess.run(arguments, input=data, stdout=subprocess.PIPE, check=True).stdout
 
 
+def header(version, memory):
+    fields = b"CMC" + bytes([version]) + memory
+    return fields + zlib.crc32(fields).to_bytes(4, "little")
+
+
+def as_version_1(archive):
+    """Checks all that version 2 adds, and takes it out."""
+    assert archive[:16] == header(2, archive[4:12])
+    older, rest, position = header(1, archive[4:12]), archive[16:], 0
+    while rest:
+        size, payload_size, _, recorded = struct.unpack_from("<IIIQ", rest)
+        assert recorded == position
+        older += rest[:12] + rest[20 : 20 + payload_size]
+        rest, position = rest[20 + payload_size :], position + size
+    return older
+
+
 def check(pin):
     file, options, *expected = pin
     archive = run(file, "compress", *options)
-    found = [len(archive), hashlib.sha256(archive).hexdigest()[:16]]
+    older = as_version_1(archive)
+    found = [len(older), hashlib.sha256(older).hexdigest()[:16]]
     assert found == expected, f"the format has changed, with {options}: {found}"
     assert run(archive, "decompress") == file, f"the file didn't come back, with {options}"
+    assert run(older, "decompress") == file, f"version 1 didn't come back, with {options}"
 
 
 with ThreadPoolExecutor(2) as pool:

@@ -75,4 +75,4 @@ done
 
 # This is the archive that archive.tests pins, where the mixer runs without vector instructions.
 seq 1 3000 | awk '{ print "line " $1 " of the Table, " $1 * $1 % 977 }' > table
-test "$("$PROGRAM" compress table - -m 256K | cksum)" = "1796629511 4033"
+test "$("$PROGRAM" compress table - -m 256K | cksum)" = "3458162448 4049"
