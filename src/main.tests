@@ -1,10 +1,12 @@
 // These tests run the real main on a simulated machine.
 import codec
+import file_details
 import sim
 import tasks
+import unix
 import server/scenarios {
-  CommandResult, check_all_or_nothing, check_concurrent, read_file, read_file_bytes, run_command,
-  start_command, write_file,
+  CommandResult, check_all_or_nothing, check_concurrent, main_host, read_file, read_file_bytes,
+  run_command, start_command, write_file,
 }
 import ./models { Model }
 
@@ -223,5 +225,93 @@ test "whenever another program takes the output's name, its file is kept" with s
     } else {
       expect result == CommandResult {} and bytes_of("out") == bytes_of(source)
     }
+  })
+}
+
+type Mode = Int where 0 <= it <= 0o777
+
+fn details_of(name: Str) -> unix.Metadata {
+  file_details.metadata("./{name}", follow: false) else panic("{name} is missing")
+}
+
+fn give(name: Str, mode: Mode, group: Int) {
+  file_details.chown("./{name}", none, group)
+  file_details.chmod("./{name}", mode)
+}
+
+// The plain version goes through the rights to read and write one at a time.
+fn plain_mode(usual: Mode, input: Mode, is_same_group: Bool) -> Int {
+  var mode: Int = usual
+  for (right, its_pair) in [(0o040, 0o004), (0o020, 0o002), (0o004, 0o040), (0o002, 0o020)] {
+    needed = if is_same_group { right } else { right + its_pair }
+    if usual & right != 0 and input & needed != needed { mode -= right }
+  }
+
+  mode
+}
+
+type Output = new | new_by_force | replaced(Mode)
+
+test "an output loses just the rights that its input withholds" (
+  input: Mode,
+  output: Output,
+  umask: u8,
+  is_same_group: Bool,
+  compresses: Bool,
+) with scenarios {
+  (command, source) = if compresses {
+    ("compress -m 256K poem", "poem")
+  } else {
+    ("decompress poem.cmc", "poem.cmc")
+  }
+
+  with_tool(() => {
+    // The owner can always read the input and write the output.
+    mask = Int(umask) & 0o077
+    main_host().edit_disk(disk => { disk.default_umask = mask })
+    var usual: Mode = 0o666 & ~mask, group = 0
+    if output is :replaced(mode) {
+      (usual, group) = (mode | 0o600, 7)
+      write_file("out", "replace me")
+      give("out", usual, group)
+    }
+
+    give(source, input | 0o400, if is_same_group { group } else { group + 1 })
+    option = if output is :new { "" } else { " --force" }
+    expect run_command("{command} out{option}") == CommandResult {}
+    expect details_of("out").mode == plain_mode(usual, input, is_same_group)
+    expect details_of("out").group == group and details_of(source).mode == input | 0o400
+  })
+}
+
+// The modes of the hidden files that hold any data.
+fn temporary_modes() -> List<Int> {
+  hidden = io.list_names(".").filter(name => name.starts_with("."))
+  hidden.map(name => details_of(name)).filter(file => file.size > 0).map(file => file.mode)
+}
+
+test "a temporary file is private whenever it holds data" with scenarios {
+  command = each("compress poem new -m 256K", "decompress poem.cmc old --force")
+  with_tool(() => {
+    // They're only for their own group, which isn't the output's.
+    for name in ["poem", "poem.cmc"] { give(name, 0o640, 7) }
+
+    var modes = List<Int>(), operation = 0
+    loop {
+      operation += 1
+      io.remove("new")
+      write_file("old", "replace me")
+      give("old", 0o666, 0)
+      (result, seen) = sim.pause_at_file_operation(
+        operation,
+        1m,
+        () => run_command(command),
+        _ => temporary_modes(),
+      )
+      expect result == CommandResult {}
+      modes.append(seen else break)
+    }
+
+    expect not modes.is_empty() and modes.all(mode => mode == 0o600)
   })
 }

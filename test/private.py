@@ -62,3 +62,43 @@ for command, given, made in COMMANDS:
     start([("in", given, 0o600)])
     run(f"cat in | {command} - out")
     expect("out", made, 0o644, "a pipe")
+
+# It makes no difference how either file is named. Each of these writes `out`.
+INPUTS = [
+    "{} in",
+    "ln -s in link && {} link",
+    "{} /dev/stdin < in",
+    "{} /dev/fd/3 3< in",
+    "{} - 0<> in",
+    "exec < in && ln in kept && rm in && {} -",
+    "exec < in && rm in && {} -",
+]
+OUTPUTS = [
+    ("out", None),
+    ("out --force", None),
+    ("out --force", 0o666),
+    ("folder/link --force", None),
+    ("folder/link --force", 0o666),
+]
+
+for (command, given, made), source, (target, before) in itertools.product(COMMANDS, INPUTS, OUTPUTS):
+    start([("in", given, 0o640), ("out", b"old", before)])
+    os.mkdir("folder")
+    os.symlink("../out", "folder/link")
+    line = f"{source.format(command)} {target}"
+    run(line)
+    expect("out", made, 0o640, line)
+    assert Path("folder/link").is_symlink()
+
+# A stream keeps its mode, even if it's a file that the shell opened.
+STREAMS = ["- > out", "/dev/stdout -f > out", "/dev/stderr -f 2> out", "/dev/fd/3 -f 3> out", "link -f > out"]
+for (command, given, made), target in itertools.product(COMMANDS, STREAMS):
+    start([("in", given, 0o600)])
+    os.symlink("/dev/stdout", "link")
+    run(f"{command} in {target}")
+    expect("out", made, 0o644, target)
+
+start([("in", TEXT, 0o600)])
+os.mkfifo("pipe")
+run(f"timeout 60 cat pipe > out & {COMPRESS} in pipe --force && wait")
+assert Path("out").read_bytes() == archive and os.stat("pipe").st_mode == stat.S_IFIFO | 0o644
