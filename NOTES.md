@@ -11,9 +11,12 @@
 - **What is a model's "contribution"?** Here it is the model's part of the bytes saved: each bit's
   saving is shared out in proportion to the models' weighted votes. It isn't what would be lost
   without that model, since the others would make up for some of it.
-- **Should a private file's archive be private?** A new output gets the usual permissions, so the
-  archive of a file with mode 600 is usually readable by everyone. gzip and xz copy the input's
-  mode.
+- **Should a disk that can't keep a file private be refused?** FAT and many network disks give every
+  file one mode. If that's more open than the input allows, the run is refused with exit code 2,
+  since rule 9 comes first. `cmc compress FILE - > OUTPUT` still writes there.
+- **Should access lists count?** Only modes and groups are compared. If the input has an ACL, its
+  mode shows the most that any entry gets, which may be more than its group does. An output's ACL,
+  from its folder or from the file that it replaces, is limited only by its mode's group rights.
 
 ## Rules that must always hold
 1. I get back exactly the file that I compressed, on any machine, with nothing but the archive.
@@ -26,6 +29,7 @@
 6. A run that fails leaves my files as they were.
 7. The report adds up to what was really saved, and asking for it doesn't change the archive.
 8. The archives that I already have still give back my files.
+9. A private file's archive is private, and so is what's restored from it.
 
 ## Other rules
 - A table is full, for a given key, when the key's bucket is. That's 3 entries for a context, and 8
@@ -37,8 +41,11 @@
   columns count bytes.
 - An archive is never larger than its file by more than 36 bytes, plus 20 for each block of 256K.
 - The units K, M and G are powers of 1,024, and a size with no unit is in bytes.
-- An archive holds one file's bytes, and not its name, permissions or times. A new output gets the
-  usual permissions for a new file.
+- An archive holds one file's bytes, and not its name, permissions or times.
+- A file that the shell opened for the output, as with `>` or /dev/fd/3, keeps its mode, as a stream
+  does.
+- The temporary file may be more open than the output for an instant, while it's empty, if it
+  replaces a more open file or has another group than the input.
 - The input is never removed, replaced by its own output or added to. That includes a file that
   standard input or output is redirected to, but a pipe hides its source, and a shell's `>` empties
   the file before cmc starts.

@@ -26,6 +26,14 @@ Either direction takes 1.5 to 2 seconds for each MB. With the default memory, in
 | Part of an executable | 2,000,000 | 879,104 | 763,000 |
 | Go source code | 35,647,769 | 4,288,408 | 3,029,511 |
 
+## Who can read the output
+A new output starts from the usual mode, and a replaced one from the mode that it had. If the input
+is a regular file, named or redirected to standard input, the output then loses each right to read or
+write that the input withholds from its group or from others. If the two files' groups differ, the
+output's group and others keep only the rights that the input gives to both. So a file with mode 600
+has an archive with mode 600, and so has what's restored from that. The temporary file is no more
+open while it holds data. A stream's mode is never changed.
+
 ## Older archives
 cmc writes version 2 of its format, where each block records its position in the file. Older builds
 can't read that. Version 1's archives still open, but only a running CRC-32 keeps their blocks in
@@ -89,10 +97,13 @@ The proofs assume that memory doesn't run out.
   predictor allocates nothing after that. At 64 bytes a bucket, and with 96K set aside for the
   tables of a fixed size, the plan never adds up to more than the chosen memory. How it divides the
   memory is proved too, for every size, since saved archives depend on that.
-- **Files are changed only by two saves, and only after a check of the output.** Without `--force`,
-  the one that can replace a file is used only if the check found a stream, such as a pipe. The
-  other asks the system to replace nothing. What the check finds, and that a save writes a file
-  whole or not at all, are only tested.
+- **Files are changed only by two saves, and only after a check of the output.** One is used only if
+  the check found a stream, such as a pipe, or with `--force` for a name such as /dev/fd/3. Without
+  `--force`, the other asks the system to replace nothing. What the checks find, and that a save
+  writes a file whole or not at all, are only tested.
+- **The mode that's worked out for an output lets in nobody whom the input's mode shuts out,** to
+  read or to write, whatever groups they're in. That leaves out the files' owners, and access lists.
+  Finding the input's mode, and giving the result to the output, are only tested.
 
 ## What's only tested, or checked at run time
 - **The loops that read and write blocks,** and their counts of bytes, are tested on generated
@@ -111,6 +122,9 @@ The proofs assume that memory doesn't run out.
   `slow/large.py PROGRAM` measures the peak memory on a large file.
 - **That a failed run leaves the output as it was** is tested with simulated kills, power cuts and
   disk failures.
+- **That an output is no more open than its input** is checked on every run, by asking the system
+  for the temporary file's mode. Tests draw modes, umasks and groups, and look at that file at each
+  file operation. test/private.py tries each way to name the input and the output.
 - **That the input is never written to** is tested for each way of naming it, in test/same_file.py.
   That a file which appears during a run is kept is tested at each of the run's file operations.
 - **How well the models and the mixer predict** is tested, against plain versions where they have

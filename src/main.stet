@@ -2,14 +2,17 @@
 part output
 
 import cli
+import file_details
 import io
 import settings
 import sockets
 import system
 import tasks
+import unix
 import ./archive
 import ./framing { BadArchive }
 import ./memory { Memory, max_memory }
+import ./privacy { Permissions }
 import ./report { Report }
 
 // Files are only changed by `write_output`, whose own claims say when.
@@ -75,6 +78,21 @@ fn read_up_to(edit reader: io.Reader, count: Size) -> List<u8> {
   bytes
 }
 
+// Returns none unless the input is a regular file. With no `file`, it's standard input.
+fn input_permissions(file: read io.File?) -> Permissions? {
+  details = if file is some(opened) {
+    file_details.metadata_of(opened)
+  } else {
+    try file_details.metadata("/dev/stdin", follow: true)
+  }
+
+  if details.kind is :file { permissions_of(details) } else { none }
+}
+
+fn permissions_of(details: unix.Metadata) -> Permissions {
+  Permissions { mode: details.mode, group: details.group }
+}
+
 // Runs `fill` on the input. An output file gets all that it writes, or is left as it was.
 fn convert<E>(
   input: Path?,
@@ -85,8 +103,15 @@ fn convert<E>(
     fn([u8]) fails io.Error,
   ) fails E | BadArchive | io.Error,
 ) {
-  var reader = io.reader_or_stdin(input)
-  write_output(input, output, force, write => fill(count => read_up_to(edit reader, count), write))
+  file = if input is some(path) { io.open(path) } else { none }
+  var reader = if file is some(opened) { opened.reader() } else { io.stdin() }
+  write_output(
+    input,
+    input_permissions(file),
+    output,
+    force,
+    write => fill(count => read_up_to(edit reader, count), write),
+  )
 }
 
 fn compress(options: Compress) {

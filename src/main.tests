@@ -1,9 +1,7 @@
 // These tests run the real main on a simulated machine.
 import codec
-import file_details
 import sim
 import tasks
-import unix
 import server/scenarios {
   CommandResult, check_all_or_nothing, check_concurrent, main_host, read_file, read_file_bytes,
   run_command, start_command, write_file,
@@ -154,8 +152,10 @@ test "whatever fails, the output is the old one or the whole new one" with scena
     "compress poem new -m 256K",
     "decompress poem.cmc new",
   )
+  mode: Mode = each(0o644, 0o600)
   with_tool(() => {
     write_file("old", "replace me")
+    for name in ["poem", "poem.cmc"] { give(name, mode, 0) }
     check_all_or_nothing(command)
   })
 }
@@ -313,5 +313,20 @@ test "a temporary file is private whenever it holds data" with scenarios {
     }
 
     expect not modes.is_empty() and modes.all(mode => mode == 0o600)
+  })
+}
+
+test "a disk whose modes are fixed only gets what may be that open" with scenarios {
+  with_tool(() => {
+    give("poem.cmc", 0o600, 0)
+    write_file("old", "keep me")
+    main_host().edit_disk(disk => { disk.fixed_mode = 0o644 })
+    expect run_command("compress poem out -m 256K") == CommandResult {}
+
+    names = io.list_names(".")
+    too_open = refused(2, "the output can't be made as private as the input")
+    expect run_command("decompress poem.cmc new") == too_open
+    expect run_command("decompress poem.cmc old --force") == too_open
+    expect io.list_names(".") == names and read_file("old") == "keep me"
   })
 }

@@ -4,6 +4,7 @@ part of main
 table BadOutput | message: Str {
   is_input      | "the output is the same file as the input"
   exists        | "the output already exists, and --force would replace it"
+  too_open      | "the output can't be made as private as the input"
 }
 
 // What has the output's name. A stream is standard output, or anything but a regular file.
@@ -26,26 +27,40 @@ fn check_output(input: Path?, output: Path?, force: Bool) -> Target {
   }
 }
 
+// Whether the name is a link that a save doesn't follow, such as /dev/stdout or /dev/fd/3. What
+// that leads to is never created or replaced, but written where it is, or refused.
+fn is_descriptor(path: Path) -> Bool {
+  io.stat_no_follow(path)?.kind is some(:link) and Disk.save_target(path) is :same
+}
+
 // A file gets all that `fill` writes, or is left as it was. A stream gets all that comes before an
-// archive's damage.
+// archive's damage. `limit` is the input's permissions, if it's a regular file.
 fn write_output<E>(
   input: Path?,
+  limit: Permissions?,
   output: Path?,
   force: Bool,
   fill: fn(fn([u8]) fails io.Error) fails E | BadArchive | io.Error,
 ) {
-  // Both saves write a file whole or not at all, and neither starts until the output is checked.
-  claim never uses files except [files.read, io.save_or_print, save_new_with]
-  claim before save_new_with(_, _) { check_output returned _ }
+  // There are two ways to write, and neither starts until the output is checked.
+  claim never uses files except [files.read, io.save_or_print, save_with]
+  claim before save_with(saved, replaces, kept_to, _) {
+    last check_output(output: saved) returned _ and replaces == force and kept_to == limit
+  }
 
-  // Only this one can replace a file.
+  // This one takes no notice of the limit, so it's not for a file that has to be created or
+  // replaced.
   claim before io.save_or_print(saved, _) {
-    last check_output(output: saved) returned target and (force or target is :stream)
+    last check_output(output: saved) returned target
+      and (target is :stream or (force and last is_descriptor returned true))
   }
 
   target = check_output(input, output, force)
-  if output is some(path) and target is :missing and not force {
-    save_new_with(path, fill) catch io.Error { reason: :exists, .. } { fail BadOutput.exists }
+  if output is some(path) and target is not :stream and not (force and is_descriptor(path)) {
+    save_with(path, force, limit, fill) catch io.Error { reason: :exists, .. } {
+      fail BadOutput.exists
+    }
+
     return
   }
 
@@ -62,12 +77,20 @@ fn write_output<E>(
   if damage is some(problem) { fail problem }
 }
 
-// Like `io.save_with`, but fails with `exists` if anything has the name. The rename itself finds
-// that out, so there's no moment at which another program's new file could be replaced.
-fn save_new_with<E>(path: Path, fill: fn(fn([u8]) fails io.Error) fails E | io.Error) {
-  claim before Disk.draft(_, _, overwrite, _) { overwrite is :nothing }
+// Like `io.save_with`, but the file is no more open than `limit`.
+//
+// Without `force`, it fails with `exists` if anything has the name. The rename itself finds that
+// out, so there's no moment at which another program's new file could be replaced.
+fn save_with<E>(
+  output: Path,
+  force: Bool,
+  limit: Permissions?,
+  fill: fn(fn([u8]) fails io.Error) fails E | io.Error,
+) {
+  claim before Disk.draft(_, _, overwrite, _) { force or overwrite is :nothing }
   claim before Disk.publish(_, _, _) { io.File.sync returned _ }
 
+  path = if force { file_details.resolve_link(output) } else { output }
   name = path.name() else fail io.error(path, :invalid)
   if path.display().ends_with("/") { fail io.error(path, :invalid) }
 
@@ -77,12 +100,16 @@ fn save_new_with<E>(path: Path, fill: fn(fn([u8]) fails io.Error) fails E | io.E
     :failed(reason) => fail io.error(path, reason)
   }
 
-  draft = match Disk.draft(folder, name.bytes, overwrite: :nothing, mode: none) {
+  // A new file is narrow from the start, since whoever opens it now can read it later.
+  mode = limit.map(input => privacy.narrowed_mode(Permissions { ..input, mode: 0o666 }, input))
+  overwrite: system.Overwrite = if force { :writable } else { :nothing }
+  draft = match Disk.draft(folder, name.bytes, overwrite, mode) {
     :ok(handle) => io.File.of(handle, path.display())
     :failed(reason) => fail io.error(path, reason)
   }
 
   {
+    if limit is some(input) { keep_within(draft, input) }
     fill(bytes => draft.add(bytes))
     draft.sync()
     match Disk.publish(draft.handle, even_if_canceled: false, stays_open: true) {
@@ -97,4 +124,23 @@ fn save_new_with<E>(path: Path, fill: fn(fn([u8]) fails io.Error) fails E | io.E
   }
 
   as_cleanup(() => io.sync_parent(path))
+}
+
+// A draft may have taken the old file's mode, and its group isn't known until it exists.
+fn keep_within(draft: io.File, input: Permissions) {
+  claim if succeeds {
+    last file_details.metadata_of returned details
+      and privacy.is_within(permissions_of(details), input)
+  }
+
+  usual = permissions_of(file_details.metadata_of(draft))
+  if privacy.is_within(usual, input) { return }
+
+  // Some disks, such as FAT, refuse a change of mode, and others ignore it.
+  file_details.set_metadata(draft, mode: privacy.narrowed_mode(usual, input)) catch failure {
+    if failure.reason is not :denied | :unsupported { fail failure }
+  }
+
+  changed = permissions_of(file_details.metadata_of(draft))
+  if not privacy.is_within(changed, input) { fail BadOutput.too_open }
 }

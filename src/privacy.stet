@@ -1,0 +1,48 @@
+// Decides how open an output file may be, given its input.
+
+pub type Mode = Int where 0 <= it <= 0o7777
+
+pub data Permissions { mode: Mode, group: Int }
+
+// The rights to read and write, as a mode has them for others, and for its group.
+const for_others = 0o006
+const for_group = 0o060
+
+// Returns the output's mode, less the rights to read or write that the input withholds.
+pub fn narrowed_mode(output: Permissions, input: Permissions) -> Mode {
+  // Whatever groups somebody is in, they can't read or write the output unless they can the input.
+  claim every groups: [Int] {
+    Permissions { ..output, mode: result }.rights_of(groups) & ~input.rights_of(groups) == 0
+  }
+
+  // Nothing is added, and nothing is lost but those rights.
+  claim result & ~output.mode == 0 and result | 0o066 == output.mode | 0o066
+
+  // With one group, a right that both files have is kept. So is one that the input gives to all.
+  claim if output.group == input.group { result & input.mode == output.mode & input.mode }
+  claim every right in [0o044, 0o022] {
+    if input.mode & right == right { result & right == output.mode & right }
+  }
+
+  var allowed = input.mode & (for_group | for_others)
+  if output.group != input.group {
+    // Anyone might be in the input's group, or not.
+    both = (allowed >> 3) & allowed
+    allowed = (both << 3) | both
+  }
+
+  output.mode & (allowed | ~(for_group | for_others))
+}
+
+pub fn is_within(output: Permissions, input: Permissions) -> Bool {
+  claim every groups: [Int] {
+    if result { output.rights_of(groups) & ~input.rights_of(groups) == 0 }
+  }
+
+  narrowed_mode(output, input) == output.mode
+}
+
+// What a member of just these groups may do, other than the owner: 4 to read, and 2 to write.
+spec fn Permissions.rights_of(self, groups: [Int]) -> Int {
+  (if groups.has(@group) { @mode >> 3 } else { @mode }) & 6
+}
