@@ -111,8 +111,9 @@ The proofs assume that memory doesn't run out.
 - **That saved archives stay readable** is tested, since the round trip would still be proved if
   both sides changed together. test/pinned.py pins four archives of up to 3.4 MB of text and binary
   data, at memory sizes from 256K to 1G, in both versions. A smaller one is pinned with and without vector
-  instructions. Other tests pin limits that those don't reach, such as the mixer's weights. No test
-  has a file over 4 GB, or runs on another kind of machine.
+  instructions. Other tests pin limits that those don't reach, such as the mixer's weights. The
+  matches, the line above and the blocks' positions are tested past 4 GiB, by starting near there.
+  No test feeds that much, or runs on another kind of machine.
 - **Damage** is checked on every run, by each block's position, size and CRC-32, before the block is written.
   It's proved that a block can't be returned without passing that check, and that decompressing only
   succeeds after the archive's end. But about one random change in 4 billion keeps its CRC, and a

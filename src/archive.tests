@@ -204,6 +204,31 @@ test "any archive is refused once its blocks are lost, repeated or moved" (
   expect written == file.first_items(8 * in_place)
 }
 
+fn progress_at(position: Size) -> Progress {
+  Progress { ..Progress(Header { version: :v2, memory: min_memory }), position }
+}
+
+test "blocks on either side of 4 GiB record their whole positions, and come back" {
+  start = each(1 << 31, 1 << 32, 1 << 40) - each(0, 5, 10, 20)
+  var sender = progress_at(start), receiver = progress_at(start), report: Report? = none
+  for number, block in [noise(10), prose(10), List<u8>()] {
+    packed = sender.pack(edit report, block)
+    expect packed[12..20] == u64(start + 10 * number).le_bytes()
+
+    var source = Source { rest: packed }
+    expect receiver.read_block(count => source.read(count)) == block
+  }
+}
+
+// Nothing else differs, as when all that was lost or repeated left the checksum as it was.
+test "a block that's out of place by just 4 GiB is refused" {
+  (made_at, read_at) = each((7, (1 << 32) + 7), ((1 << 32) + 7, 7), (1 << 32, 1 << 33))
+  var sender = progress_at(made_at), receiver = progress_at(read_at), report: Report? = none
+  packed = sender.pack(edit report, noise(each(0, 10)))
+  var source = Source { rest: packed }
+  expect receiver.read_block(count => source.read(count)) fails BadArchive(:damaged)
+}
+
 test "bytes after the end are refused" {
   expect unpack(pack_as(each(Version.all), "abc", 10) + [0]) fails BadArchive(:trailing_bytes)
 }

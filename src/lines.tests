@@ -1,5 +1,5 @@
-fn lines_after(text: [u8], capacity: Size = 1024) -> Lines {
-  var window = Window(capacity), lines = Lines()
+fn lines_after(text: [u8], capacity: Size = 1024, start: Size = 0) -> Lines {
+  var window = Window(capacity, start), lines = Lines()
   for byte in text {
     window.push(byte)
     lines.advance(byte, window)
@@ -18,6 +18,11 @@ test "the bytes above are those that splitting the text into lines finds" (picks
   expect lines.column == column
   expect lines.above == previous.get(column)
   expect lines.above_right == previous.get(column + 1)
+}
+
+test "the bytes above are found on either side of 4 GiB" {
+  lines = lines_after("\nabcd\nxy", start: (1 << 32) - each(0..=8))
+  expect lines.column == 2 and lines.above == 'c' and lines.above_right == 'd'
 }
 
 test "it notices when a line is repeating the one above" {

@@ -1,8 +1,8 @@
 import ./samples { noise }
 
 // Returns the match after each byte. The index is large enough to forget nothing.
-fn matches(text: [u8], capacity: Size = 4096) -> List<Match?> {
-  var window = Window(capacity), matcher = Matcher(1 << 15), found = List<Match?>()
+fn matches(text: [u8], capacity: Size = 4096, start: Size = 0) -> List<Match?> {
+  var window = Window(capacity, start), matcher = Matcher(1 << 15), found = List<Match?>()
   for byte in text {
     window.push(byte)
     matcher.advance(byte, window)
@@ -65,6 +65,17 @@ test "a match is found at the far end of a large window" {
   }
 
   expect matcher.best == Match { next: 8, length: 8 }
+}
+
+// The index holds only 32 bits of a position. The edge comes before both copies, in the first,
+// between them, in the second, or after both.
+test "a second copy is found as a match, however far into the file it is" {
+  edge = each(1 << 31, 1 << 32, 1 << 33, 1 << 40)
+  start = edge - each(-70_000, 0, 3, 500, 1000, 1003, 1500, 2000)
+  found = matches(noise(1000) + noise(1000), start: start)
+  for length in 5..=1000 {
+    expect found[999 + length] == Match { next: start + length, length: min(length, 512) }
+  }
 }
 
 test "a match is real, and as long as the latest one of each key's length" (picks: List<Bool>) {

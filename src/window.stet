@@ -9,10 +9,11 @@ pub const max_window_bytes = 1 << 31
 pub type Window { ring: List<u8>, pub readonly end: Size = 0 }
   where ring.size.is_power_of_two() and ring.size <= max_window_bytes
 
-pub fn Window.new(capacity: Size) -> Window {
+// It begins as if `zeros` zeros had been pushed, so that a test can start far into a file.
+pub fn Window.new(capacity: Size, zeros: Size = 0) -> Window {
   require capacity.is_power_of_two(), capacity <= max_window_bytes
 
-  Window { ring: List.filled(capacity, u8(0)) }
+  Window { ring: List.filled(capacity, u8(0)), end: zeros }
 }
 
 pub spec fn Window.capacity(self) -> Int { @ring.size }
@@ -28,11 +29,13 @@ pub inline fn Window.get(self, position: Int) -> u8? {
   @ring[position & (@ring.size - 1)]
 }
 
-test "it holds just the latest bytes" (bytes: List<u8>) {
-  var window = Window(4)
+test "it holds just the latest bytes" (bytes: List<u8>, is_near_4_gib: Bool) {
+  zeros = if is_near_4_gib { (1 << 32) - 3 } else { 0 }
+  var window = Window(4, zeros)
   for byte in bytes { window.push(byte) }
   for position in -2..bytes.size + 2 {
-    expected = if position >= bytes.size - 4 { bytes.get(position) } else { none }
-    expect window.get(position) == expected
+    byte = if position < 0 and is_near_4_gib { u8(0) } else { bytes.get(position) }
+    expected = if position >= bytes.size - 4 { byte } else { none }
+    expect window.get(zeros + position) == expected
   }
 }
