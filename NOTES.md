@@ -1,16 +1,6 @@
 # Notes
 
 ## Open questions
-- **Must "the longest earlier match" be the longest of all?** Finding that takes an index that grows
-  with the file, and the tables have to fit the chosen memory. So it is the longest among the match
-  that is being followed and the latest places where the last 5, 12 and 24 bytes were seen, as far
-  as the tables still remember them. Matches of 512 bytes or more count as equally long.
-  The index forgets sooner than the window does: at 16M, whose window is 2M, a second copy of 1M of
-  noise is almost free, but one of 1.5M costs nine tenths of its size. Indexing fewer places would
-  reach further, and would be a new format.
-- **What is a model's "contribution"?** Here it is the model's part of the bytes saved: each bit's
-  saving is shared out in proportion to the models' weighted votes. It isn't what would be lost
-  without that model, since the others would make up for some of it.
 - **Should a disk that can't keep a file private be refused?** FAT and many network disks give every
   file one mode. If that's more open than the input allows, the run is refused with exit code 2,
   since rule 9 comes first. `cmc compress FILE - > OUTPUT` still writes there.
@@ -35,6 +25,12 @@
 - A table is full, for a given key, when the key's bucket is. That's 3 entries for a context, and 8
   for the match index. The key's hash breaks a tie for least used.
 - An entry's uses are its lookups since it was added. They stop at 65,535, and don't fade.
+- The longest earlier match is the longest among the match that's being followed and the latest
+  places where the last 5, 12 and 24 bytes were seen, as far as the tables still remember them.
+  Matches of 512 bytes or more count as equally long.
+- A model's contribution is its part of the bytes saved: each bit's saving is shared out in
+  proportion to the models' weighted votes. It isn't what would be lost without that model, since
+  the others would make up for some of it.
 - The match and the line above reach back only as far as the window, which is the largest power of
   two within a sixth of the memory, up to 2G.
 - A word is a run of ASCII letters, in either case, and bytes above 127. A line ends at LF, and
@@ -45,7 +41,8 @@
 - A file that the shell opened for the output, as with `>` or /dev/fd/3, keeps its mode, as a stream
   does.
 - The temporary file may be more open than the output for an instant, while it's empty, if it
-  replaces a more open file or has another group than the input.
+  replaces a more open file or has another group than the input. Whoever opens it in that instant
+  can go on reading it.
 - The input is never removed, replaced by its own output or added to. That includes a file that
   standard input or output is redirected to, but a pipe hides its source, and a shell's `>` empties
   the file before cmc starts.

@@ -21,26 +21,33 @@ Either direction takes 1.5 to 2 seconds for each MB. With the default memory, in
 
 | Input | Size | `xz -9e` | cmc |
 |-|-:|-:|-:|
-| Newton's *Opticks* | 567,198 | 143,496 | 104,946 |
-| A table of readings | 860,000 | 111,464 | 52,823 |
-| Part of an executable | 2,000,000 | 879,104 | 763,000 |
-| Go source code | 35,647,769 | 4,288,408 | 3,029,511 |
+| Newton's *Opticks* | 567,198 | 143,496 | 104,978 |
+| A table of readings | 860,000 | 111,464 | 52,863 |
+| Part of an executable | 2,000,000 | 879,104 | 763,072 |
+| Go source code | 35,647,769 | 4,288,408 | 3,030,607 |
+
+## How far back a repeat is found
+A repeat of 1,000 bytes is found up to about a thirtieth of the memory back, which is 8M with the
+default 256M, and 500K with 16M. It's mostly missed beyond a twentieth. A repeat of 100 bytes is
+found up to about a fiftieth back, and one of a MB up to about a sixteenth. That was measured on
+noise, which fills the match index fastest. Repetitive data can reach further, but never beyond a
+sixth of the memory, or 2G.
 
 ## Who can read the output
 A new output starts from the usual mode, and a replaced one from the mode that it had. If the input
-is a regular file, named or redirected to standard input, the output then loses each right to read or
-write that the input withholds from its group or from others. If the two files' groups differ, the
-output's group and others keep only the rights that the input gives to both. So a file with mode 600
-has an archive with mode 600, and so has what's restored from that. The temporary file is no more
-open while it holds data. A stream's mode is never changed.
+is a regular file, named or redirected to standard input, the output then loses each right to read
+or write that the input withholds from its group or from others. If the two files' groups differ,
+the output's group and others keep only the rights that the input gives to both. So a file with mode
+600 has an archive with mode 600, and so has what's restored from that. The temporary file is no
+more open while it holds data. A stream's mode is never changed.
 
 ## Older archives
 cmc writes version 2 of its format, where each block records its position in the file. Older builds
 can't read that. Version 1's archives still open, but only a running CRC-32 keeps their blocks in
-order. So where a file has the same CRC at the ends of two blocks, what lies between them can be lost
-or repeated unnoticed, and two such stretches can be swapped. That's rare by chance, but it's so for
-the bytes FF FF FF FF followed by zeros. To get the full check, decompress the archive and compress
-it again. An archive's fourth byte is its version.
+order. So where a file has the same CRC at the ends of two blocks, what lies between them can be
+lost or repeated unnoticed, and two such stretches can be swapped. That's rare by chance, but it's
+so for the bytes FF FF FF FF followed by zeros. To get the full check, decompress the archive and
+compress it again. An archive's fourth byte is its version.
 
 ## The report
 This is for *Opticks*.
@@ -60,9 +67,9 @@ This is for *Opticks*.
     byte above            6.224          558         0.1%
     match                 3.511       27,657         4.9%
     bias                              -1,799        -0.3%
-    format                               -73        -0.0%
-    total                 1.480      462,252        81.5%
-    567,198 bytes became 104,946.
+    format                              -105        -0.0%
+    total                 1.481      462,220        81.5%
+    567,198 bytes became 104,978.
 
 *Alone* is what the file would cost with only that model. *Saved* is the model's part of the real
 saving, by its weighted votes, and is negative if they did more harm than good.
@@ -110,15 +117,16 @@ The proofs assume that memory doesn't run out.
   files, and on real files and pipes.
 - **That saved archives stay readable** is tested, since the round trip would still be proved if
   both sides changed together. test/pinned.py pins four archives of up to 3.4 MB of text and binary
-  data, at memory sizes from 256K to 1G, in both versions. A smaller one is pinned with and without vector
-  instructions. Other tests pin limits that those don't reach, such as the mixer's weights. The
-  matches, the line above and the blocks' positions are tested past 4 GiB, by starting near there.
-  No test feeds that much, or runs on another kind of machine.
-- **Damage** is checked on every run, by each block's position, size and CRC-32, before the block is written.
-  It's proved that a block can't be returned without passing that check, and that decompressing only
-  succeeds after the archive's end. But about one random change in 4 billion keeps its CRC, and a
-  forger can always make one that does. Tests change each byte of an archive, cut it at each byte, and drop, swap
-  and repeat its blocks, even in files whose CRC recurs. test/rescue.py checks that a stream gets the blocks before the damage.
+  data, at memory sizes from 256K to 1G, in both versions. A smaller one is pinned with and without
+  vector instructions. Other tests pin limits that those don't reach, such as the mixer's weights.
+  The matches, the line above and the blocks' positions are tested past 4 GiB, by starting near
+  there. No test feeds that much, or runs on another kind of machine.
+- **Damage** is checked on every run, by each block's position, size and CRC-32, before the block is
+  written. It's proved that a block can't be returned without passing that check, and that
+  decompressing only succeeds after the archive's end. But about one random change in 4 billion
+  keeps its CRC, and a forger can always make one that does. Tests change each byte of an archive,
+  cut it at each byte, and drop, swap and repeat its blocks, even in files whose CRC recurs.
+  test/rescue.py checks that a stream gets the blocks before the damage.
 - **That a bucket takes 64 bytes, and the fixed tables 96K at most,** is tested.
   `slow/large.py PROGRAM` measures the peak memory on a large file.
 - **That a failed run leaves the output as it was** is tested with simulated kills, power cuts and

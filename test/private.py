@@ -81,7 +81,9 @@ OUTPUTS = [
     ("folder/link --force", 0o666),
 ]
 
-for (command, given, made), source, (target, before) in itertools.product(COMMANDS, INPUTS, OUTPUTS):
+for (command, given, made), source, (target, before) in itertools.product(
+    COMMANDS, INPUTS, OUTPUTS
+):
     start([("in", given, 0o640), ("out", b"old", before)])
     os.mkdir("folder")
     os.symlink("../out", "folder/link")
@@ -91,7 +93,14 @@ for (command, given, made), source, (target, before) in itertools.product(COMMAN
     assert Path("folder/link").is_symlink()
 
 # A stream keeps its mode, even if it's a file that the shell opened.
-STREAMS = ["- > out", "/dev/stdout -f > out", "/dev/stderr -f 2> out", "/dev/fd/3 -f 3> out", "link -f > out"]
+STREAMS = [
+    "- > out",
+    "/dev/stdout -f > out",
+    "/dev/stderr -f 2> out",
+    "/dev/fd/3 -f 3> out",
+    "link -f > out",
+]
+
 for (command, given, made), target in itertools.product(COMMANDS, STREAMS):
     start([("in", given, 0o600)])
     os.symlink("/dev/stdout", "link")
