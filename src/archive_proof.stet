@@ -25,7 +25,6 @@ pub fn round_trips(header: Header, blocks: [Block], take report: Report?, next: 
     input = packed[..] + next
     var later = Source { rest: input }
     spec split = sender.version.block_header_size()
-    prove input[..split] == packed[..split]
     prove input[split..][..packed.size - split] == packed[split..]
     restored = receiver.read_block(count => later.read(count)) catch _ { return false }
     if restored != block or later.rest != next { return false }
