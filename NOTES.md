@@ -1,12 +1,8 @@
 # Notes
 
 ## Open questions
-- **Should a disk that can't keep a file private be refused?** FAT and many network disks give every
-  file one mode. If that's more open than the input allows, the run is refused with exit code 2,
-  since rule 9 comes first. `cmc compress FILE - > OUTPUT` still writes there.
-- **Should access lists count?** Only modes and groups are compared. If the input has an ACL, its
-  mode shows the most that any entry gets, which may be more than its group does. An output's ACL,
-  from its folder or from the file that it replaces, is limited only by its mode's group rights.
+- **Should a file that appears while its folder is being compressed fail the run?** The names are
+  stored first, so it can't be added. It's named on standard error as skipped, and the run succeeds.
 
 ## Rules that must always hold
 1. I get back exactly the file that I compressed, on any machine, with nothing but the archive.
@@ -20,6 +16,10 @@
 7. The report adds up to what was really saved, and asking for it doesn't change the archive.
 8. The archives that I already have still give back my files.
 9. A private file's archive is private, and so is what's restored from it.
+10. A folder that compresses comes back with the same names, bytes and links, and nothing is left
+    out silently.
+11. No archive, whoever made it, can create or change anything outside the output that I named.
+12. What `list` shows, and what `--only` gives, is what a full restore has.
 
 ## Other rules
 - A table is full, for a given key, when the key's bucket is. That's 3 entries for a context, and 8
@@ -35,9 +35,19 @@
   two within a sixth of the memory, up to 2G.
 - A word is a run of ASCII letters, in either case, and bytes above 127. A line ends at LF, and
   columns count bytes.
-- An archive is never larger than its file by more than 36 bytes, plus 20 for each block of 256K.
+- A file's archive is never larger than the file by more than 36 bytes, plus 20 for each block of
+  256K.
 - The units K, M and G are powers of 1,024, and a size with no unit is in bytes.
-- An archive holds one file's bytes, and not its name, permissions or times.
+- A single file's archive holds its bytes, and not its name, permissions or times.
+- A folder's archive doesn't hold the folder's own name, owners, groups, set-ID or sticky bits,
+  extended attributes, or a link's time.
+- Only modes and groups count for privacy, and not access lists.
+- A disk with fixed modes is refused only if it would let in a reader whom the input shuts out.
+- FOLDER itself may be a link to a folder, which is followed.
+- A control character, in a listing, is one of U+0000 to U+001F and U+007F to U+009F. A link's target
+  is spelled as a path is.
+- An archive whose entries aren't in the listing's order, or that lacks an entry's folder, is refused
+  like one with a repeated path.
 - A file that the shell opened for the output, as with `>` or /dev/fd/3, keeps its mode, as a stream
   does.
 - The temporary file may be more open than the output for an instant, while it's empty, if it
