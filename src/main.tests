@@ -330,3 +330,20 @@ test "a disk whose modes are fixed only gets what may be that open" with scenari
     expect io.list_names(".") == names and read_file("old") == "keep me"
   })
 }
+
+test "a disk whose modes are fixed is refused for an extra reader, and not for a writer"
+    with scenarios {
+  (input, group, fixed, exit_code) = each(
+    (0o644, 0, 0o777, 0),
+    (0o444, 7, 0o777, 0),
+    (0o640, 0, 0o773, 0),
+    (0o640, 7, 0o770, 2),
+    (0o662, 0, 0o777, 2),
+  )
+  with_tool(() => {
+    give("poem", input, group)
+    main_host().edit_disk(disk => { disk.fixed_mode = fixed })
+    expect run_command("compress poem out -m 256K").exit_code == exit_code
+    expect io.exists("out") == (exit_code == 0)
+  })
+}

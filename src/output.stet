@@ -128,9 +128,11 @@ fn save_with<E>(
 
 // A draft may have taken the old file's mode, and its group isn't known until it exists.
 fn keep_within(draft: io.File, input: Permissions) {
+  // It never has an extra reader, and has an extra writer only if the disk wouldn't change that.
   claim if succeeds {
     last file_details.metadata_of returned details
-      and privacy.is_within(permissions_of(details), input)
+      and privacy.keeps_readers_out(permissions_of(details), input)
+      and (privacy.is_within(permissions_of(details), input) or file_details.set_metadata called)
   }
 
   usual = permissions_of(file_details.metadata_of(draft))
@@ -142,5 +144,5 @@ fn keep_within(draft: io.File, input: Permissions) {
   }
 
   changed = permissions_of(file_details.metadata_of(draft))
-  if not privacy.is_within(changed, input) { fail BadOutput.too_open }
+  if not privacy.keeps_readers_out(changed, input) { fail BadOutput.too_open }
 }

@@ -42,6 +42,20 @@ pub fn is_within(output: Permissions, input: Permissions) -> Bool {
   narrowed_mode(output, input) == output.mode
 }
 
+// Like `is_within`, but only for the right to read.
+pub fn keeps_readers_out(output: Permissions, input: Permissions) -> Bool {
+  claim every groups: [Int] {
+    if result and output.may_read(groups) { input.may_read(groups) }
+  }
+
+  // What's public can go anywhere.
+  claim if input.mode & 0o044 == 0o044 { result }
+
+  is_within(Permissions { ..output, mode: output.mode & 0o444 }, input)
+}
+
+spec fn Permissions.may_read(self, groups: [Int]) -> Bool { @rights_of(groups) & 4 != 0 }
+
 // What a member of just these groups may do, other than the owner: 4 to read, and 2 to write.
 spec fn Permissions.rights_of(self, groups: [Int]) -> Int {
   (if groups.has(@group) { @mode >> 3 } else { @mode }) & 6
