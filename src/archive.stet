@@ -1,11 +1,12 @@
 // Compresses and decompresses a stream, a block at a time. framing.stet has the layout.
 //
 // In both directions, `read(n)` returns the input's next n bytes, or fewer only at its end.
-part archive_proof
+part archive_proof, unpacker
 
 import crc { crc32 }
+import ./catalog { Catalog }
 import ./coder { Cursor, Decoder, Encoder }
-import ./framing { BadArchive, BlockHeader, BlockSize, Header, Version, max_block_size }
+import ./framing { BadArchive, BlockHeader, BlockSize, Header, Subject, Version, max_block_size }
 import ./memory { Memory }
 import ./predictor { Predictor }
 import ./probability { Bit }
@@ -14,18 +15,32 @@ import ./report { Report }
 pub data Sizes { file: Int, archive: Int }
 
 // Records each prediction in `report`, if there is one.
+//
+// For a folder, `catalog` is its encoded catalog, which the report and the file's size leave out,
+// and `read` gives its files' contents.
 pub fn compress<E>(
   size: Memory,
   edit report: Report?,
   read: fn(Size) -> List<u8> fails E,
   write: fn([u8]) fails E,
   block_size: BlockSize = max_block_size,
+  catalog: [u8]? = none,
 ) -> Sizes {
   require block_size > 0
 
-  header = Header { version: framing.latest_version, memory: size }
+  subject: Subject = if catalog is none { :file } else { :folder }
+  header = Header { version: framing.latest_version(subject), memory: size }
   write(header.encode())
   var progress = Progress(header), sizes = Sizes { file: 0, archive: framing.header_size }
+  if catalog is some(names) {
+    var no_report: Report? = none
+    for block in names.chunks(block_size) {
+      packed = progress.pack(edit no_report, block)
+      write(packed)
+      sizes.archive += packed.size
+    }
+  }
+
   loop {
     block = read(block_size)
     packed = progress.pack(edit report, block)
@@ -40,6 +55,9 @@ pub fn compress<E>(
 // The archive was made with more memory than the caller allows.
 pub data NeedsMemory { size: Memory }
 
+// The archive is a file's where a folder's was wanted, or the other way around.
+pub data WrongSubject { wanted: Subject, found: Subject }
+
 // Writes each block only after its position and its checksum have matched.
 pub fn decompress<E>(limit: Memory, read: fn(Size) -> List<u8> fails E, write: fn([u8]) fails E) {
   claim never panics
@@ -47,7 +65,7 @@ pub fn decompress<E>(limit: Memory, read: fn(Size) -> List<u8> fails E, write: f
   // It only succeeds once it has read the block that ends the archive.
   claim if succeeds { last Progress.read_block returned block and block.is_empty() }
 
-  var progress = read_header(limit, read)
+  var progress = read_header(limit, :file, read)
   loop {
     block = progress.read_block(read)
     if block.is_empty() { break }
@@ -74,8 +92,10 @@ fn Progress.recorded_position(self) -> Size? {
   if @version.has_positions { @position } else { none }
 }
 
-fn read_header<E>(limit: Memory, read: fn(Size) -> List<u8> fails E) -> Progress {
+fn read_header<E>(limit: Memory, wanted: Subject, read: fn(Size) -> List<u8> fails E) -> Progress {
   header = Header.decode(read(framing.header_size))
+  found = header.version.subject
+  if found != wanted { fail WrongSubject { wanted, found } }
   if header.memory > limit { fail NeedsMemory { size: header.memory } }
   Progress(header)
 }

@@ -1,5 +1,5 @@
 import ./memory { max_memory, min_memory }
-import ./samples { noise, prose }
+import ./samples { file_entry, folder_entry, forged_catalog, link_entry, noise, prose }
 
 fn pack(file: [u8], block_size: BlockSize = max_block_size, size: Memory = min_memory) -> List<u8> {
   var source = Source { rest: file }, packed = List<u8>(), report: Report? = none
@@ -110,7 +110,7 @@ test "noise grows by only the headers" {
 
 test "an archive with any byte changed is refused, and no wrong byte is written" {
   file = mixed_sample()
-  var packed = pack_as(each(Version.all), file, 40), written = List<u8>()
+  var packed = pack_as(each(:v1, :v2), file, 40), written = List<u8>()
   expect packed.contains(noise(40)) and not packed.contains(prose(40))
   packed[each(0..packed.size)] ^= each(1, 0x80)
   expect unpack_into(edit written, packed) fails BadArchive(_)
@@ -118,7 +118,7 @@ test "an archive with any byte changed is refused, and no wrong byte is written"
 }
 
 test "an archive that's cut short anywhere is refused" {
-  packed = pack_as(each(Version.all), mixed_sample(), 40)
+  packed = pack_as(each(:v1, :v2), mixed_sample(), 40)
   expect unpack(packed[..each(3..packed.size)]) fails BadArchive(:truncated)
 }
 
@@ -230,7 +230,7 @@ test "a block that's out of place by just 4 GiB is refused" {
 }
 
 test "bytes after the end are refused" {
-  expect unpack(pack_as(each(Version.all), "abc", 10) + [0]) fails BadArchive(:trailing_bytes)
+  expect unpack(pack_as(each(:v1, :v2), "abc", 10) + [0]) fails BadArchive(:trailing_bytes)
 }
 
 test "the caller can limit the memory that an archive asks for" {
@@ -248,11 +248,11 @@ test "a made-up payload is refused" (version: Version, payload: List<u8>, extra:
     position,
   }
 
-  expect unpack(concat([
-    Header { version, memory: min_memory }.encode(),
-    header.encode(),
-    payload,
-  ])) fails BadArchive(:damaged)
+  packed = concat([Header { version, memory: min_memory }.encode(), header.encode(), payload])
+  match version.subject {
+    :file => expect unpack(packed) fails BadArchive(:damaged)
+    :folder => expect unpack_folder(packed) fails BadArchive(:damaged)
+  }
 }
 
 // The "format" row takes up whatever the models aren't credited with, so the total would be right
@@ -293,4 +293,94 @@ test "the format hasn't changed" {
 
   older = as_version_1(packed)
   expect older.size == 4033 and crc32(0, older) == 0x2b1d286e
+}
+
+// Its files take 150 bytes, as `mixed_sample` does.
+fn sample_catalog() -> List<u8> {
+  forged_catalog([
+    folder_entry("a"),
+    file_entry("a/b", 40),
+    file_entry("c", 70),
+    link_entry("d", "a"),
+    file_entry("e"),
+    file_entry("f", 40),
+  ])
+}
+
+// Returns the archive's header, and then each of its blocks.
+fn pack_folder(catalog: [u8], contents: [u8], block_size: BlockSize) -> List<List<u8>> {
+  var source = Source { rest: contents }, parts = List<List<u8>>(), report: Report? = none
+  sizes = compress(
+    min_memory,
+    edit report,
+    n => source.read(n),
+    part => parts.push(part),
+    block_size,
+    catalog,
+  )
+  expect sizes == Sizes { file: contents.size, archive: parts.sum(part => part.size) }
+  parts
+}
+
+fn Unpacker.read_file(edit self, start: Size, size: Size, edit source: Source) -> List<u8> {
+  var file = List<u8>()
+  while file.size < size {
+    file.append(@piece(start + file.size, start + size, n => source.read(n)))
+  }
+
+  file
+}
+
+// Returns each entry's contents.
+fn unpack_folder(packed: [u8]) -> List<List<u8>> {
+  var source = Source { rest: packed }
+  var (catalog, unpacker) = open_folder(max_memory, n => source.read(n))
+  files = catalog.items.map(item => unpacker.read_file(item.start, item.entry.size(), edit source))
+  unpacker.finish(n => source.read(n))
+  files
+}
+
+test "a folder's files come back, wherever its blocks end" {
+  contents = mixed_sample()
+  files = unpack_folder(pack_folder(sample_catalog(), contents, each(1, 7, 40, 41, 1000)).join([]))
+  expect files.map(file => Int(file.size)) == [0, 40, 70, 0, 0, 40] and files.join([]) == contents
+}
+
+test "the catalog and a single file need no block after their own" {
+  contents = mixed_sample()
+  parts = pack_folder(sample_catalog(), contents, 40)
+  packed = parts.join([])
+  var source = Source { rest: packed }
+  var (catalog, unpacker) = open_folder(max_memory, n => source.read(n))
+  expect catalog.encode() == sample_catalog() and source.rest == parts.last_items(5).join([])
+
+  (start, size, blocks_left) = each((0, 40, 4), (40, 70, 2), (110, 40, 1))
+  expect unpacker.read_file(start, size, edit source) == contents[start..][..size]
+  expect source.rest == parts.last_items(blocks_left).join([])
+}
+
+test "a folder's archive is refused with any byte changed, cut off or added" {
+  var packed = pack_folder(sample_catalog(), mixed_sample(), 100).join([])
+  at = each(0..=packed.size)
+  if at == packed.size {
+    expect unpack_folder(packed + [0]) fails BadArchive(:trailing_bytes)
+    return
+  }
+
+  expect unpack_folder(packed[..at]) fails BadArchive(_)
+  packed[at] ^= 1
+  expect unpack_folder(packed) fails BadArchive(_)
+}
+
+test "contents that are shorter or longer than the catalog says are refused" {
+  packed = pack_folder(sample_catalog(), prose(each(0, 149, 151)), each(40, 50)).join([])
+  expect unpack_folder(packed) fails BadArchive(:damaged)
+}
+
+test "a file's archive and a folder's aren't taken for each other" {
+  expect unpack_folder(pack(forged_catalog([]))) fails WrongSubject { found: :file, .. }
+  expect unpack(pack_folder(forged_catalog([]), [], 40).join([])) fails WrongSubject {
+    found: :folder,
+    ..,
+  }
 }

@@ -3,7 +3,7 @@ part of archive
 
 pub type Block = List<u8> where it.size <= max_block_size
 
-// For either version, any memory size and any blocks, with or without a report: the decoder accepts
+// For any version, any memory size and any blocks, with or without a report: the decoder accepts
 // the header and each block as they were written, and returns the same bytes. It stops reading just
 // where each one ends, whatever comes `next`.
 //
@@ -15,7 +15,14 @@ pub fn round_trips(header: Header, blocks: [Block], take report: Report?, next: 
   start = header.encode() + next
   var source = Source { rest: start }
   var sender = Progress(header)
-  var receiver = read_header(header.memory, count => source.read(count)) catch _ { return false }
+  var receiver = read_header(
+    header.memory,
+    header.version.subject,
+    count => source.read(count),
+  ) catch _ {
+    return false
+  }
+
   if source.rest != next { return false }
 
   for block in blocks {
@@ -38,17 +45,24 @@ pub fn round_trips(header: Header, blocks: [Block], take report: Report?, next: 
 // lost, repeated or out of order stops it.
 //
 // It stands where the encoder stood before that block, as `round_trips` shows that it would.
-pub fn refuses_stray(size: Memory, blocks: [Block], due: Size, stray: Size, next: [u8]) -> Bool {
+pub fn refuses_stray(
+  subject: Subject,
+  size: Memory,
+  blocks: [Block],
+  due: Size,
+  stray: Size,
+  next: [u8],
+) -> Bool {
   require due < blocks.size, stray < blocks.size, stray != due
   require blocks.size <= (1 << 56) / max_block_size  // So the file has at most 2^56 bytes.
   proved require every at in 0..blocks.size - 1 { not blocks[at].is_empty() }
   claim result
 
-  var sender = Progress(Header { version: framing.latest_version, memory: size })
+  var sender = Progress(Header { version: framing.latest_version(subject), memory: size })
   var receiver = copy sender, offered = List<u8>(), report: Report? = none
   spec var stray_position: Size = 0
   for at, block in blocks {
-    invariant sender.version is :v2 and receiver.version is :v2
+    invariant sender.version is not :v1 and receiver.version is not :v1
     invariant sender.position <= at * max_block_size
     invariant if stray < at { has_position(offered, stray_position) }
 

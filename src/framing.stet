@@ -17,6 +17,9 @@
 //
 // A file can have the same CRC-32 after several blocks, so it takes the positions to keep them in
 // order.
+//
+// Version 3 is for a folder. Its blocks are version 2's, and stand for a catalog (catalog.stet) and
+// then each file's contents in turn. The contents start a new block, so a listing decodes none.
 import crc { crc32 }
 import ./memory { Memory }
 
@@ -27,12 +30,18 @@ pub const max_block_size = 256 << 10
 
 pub type BlockSize = Int where 0 <= it <= max_block_size
 
-pub table Version | number: u8 | has_positions: Bool {
-  v1              | 1          | false
-  v2              | 2          | true
+pub type Subject = file | folder
+
+pub table Version | number: u8 | has_positions: Bool | subject: Subject {
+  v1              | 1          | false               | :file
+  v2              | 2          | true                | :file
+  v3              | 3          | true                | :folder
 }
 
-pub const latest_version = Version.v2
+pub table latest_version(subject: Subject) -> Version {
+  :file   => :v2
+  :folder => :v3
+}
 
 pub fn Version.block_header_size(self) -> Size {
   if @has_positions { 20 } else { 12 }

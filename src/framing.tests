@@ -4,21 +4,26 @@ fn header_with(version: u8, size: u64) -> List<u8> {
 }
 
 test "the header records the version and the memory size" (header: Header) {
-  expect header.encode()
-    == header_with(if header.version is :v1 { 1 } else { 2 }, u64(header.memory))
+  number: u8 = match header.version {
+    :v1 => 1
+    :v2 => 2
+    :v3 => 3
+  }
+
+  expect header.encode() == header_with(number, u64(header.memory))
   expect Header.decode(header.encode()) == header
 }
 
 test "a memory size that's out of range is refused, even with the right checksum" {
   size: u64 = each(0, (256 << 10) - 1, (64 << 30) + 1, u64.max_value())
-  expect Header.decode(header_with(each(1, 2), size)) fails :damaged
+  expect Header.decode(header_with(each(1, 2, 3), size)) fails :damaged
 }
 
 test "other files and other versions are told apart from damage" {
   expect Header.decode("") fails :not_an_archive
   expect Header.decode("just some ordinary text") fails :not_an_archive
   var header = header_with(2, 1 << 20)
-  header[3] = each(0, 3)
+  header[3] = each(0, 4)
   expect Header.decode(header) fails :unknown_version
 }
 

@@ -146,6 +146,9 @@ fn run(command: Command) -> u8 {
       archive.NeedsMemory(needed) => {
         complain(1, "the archive needs {memory.describe(needed.size)}, which is over --max-memory")
       }
+      archive.WrongSubject(wrong) => {
+        complain(2, "the archive is of a {wrong.found.name}, and not of a {wrong.wanted.name}")
+      }
       BadOutput(problem) => complain(2, problem.message)
       io.Error(problem) => complain(2, "{problem}")
     }
