@@ -67,66 +67,65 @@ MemoryOption is FromText {
   }
 }
 
-// Returns the next `count` bytes, or fewer at the end of the input.
-fn read_up_to(edit reader: io.Reader, count: Size) -> List<u8> {
-  // This is where a long run notices a signal.
-  if not tasks.yield_now() { fail io.Error { path: reader.name, reason: :canceled } }
+// An open file or stream. With no `file`, it's standard input.
+type Input { file: io.File?, reader: io.Reader }
 
-  _ = reader.fill(count)
-  bytes = copy reader.buffered().first_items(count)
-  reader.skip(bytes.size)
+fn Input.open(path: Path?) -> Input {
+  file = if path is some(named) { io.open(named) } else { none }
+  reader = if file is some(opened) { opened.reader() } else { io.stdin() }
+  Input { file, reader }
+}
+
+// Returns the next `count` bytes, or fewer at the end of the input.
+fn Input.read(edit self, count: Size) -> List<u8> {
+  stop_if_canceled(@reader.name)
+  _ = @reader.fill(count)
+  bytes = copy @reader.buffered().first_items(count)
+  @reader.skip(bytes.size)
   bytes
 }
 
-// Returns none unless the input is a regular file. With no `file`, it's standard input.
-fn input_permissions(file: read io.File?) -> Permissions? {
-  details = if file is some(opened) {
+// This is where a long run notices a signal.
+fn stop_if_canceled(name: Str) {
+  if not tasks.yield_now() { fail io.Error { path: name, reason: :canceled } }
+}
+
+// Returns its permissions if it's a regular file, and otherwise nothing.
+fn Input.limits(self) -> List<Permissions> {
+  details = if @file is some(opened) {
     file_details.metadata_of(opened)
   } else {
-    try file_details.metadata("/dev/stdin", follow: true)
+    file_details.metadata("/dev/stdin", follow: true) else return []
   }
 
-  if details.kind is :file { permissions_of(details) } else { none }
+  if details.kind is :file { [permissions_of(details)] } else { [] }
 }
 
 fn permissions_of(details: unix.Metadata) -> Permissions {
   Permissions { mode: details.mode, group: details.group }
 }
 
-// Runs `fill` on the input. An output file gets all that it writes, or is left as it was.
-fn convert<E>(
-  input: Path?,
-  output: Path?,
-  force: Bool,
-  fill: fn(
-    fn(Size) -> List<u8> fails io.Error,
-    fn([u8]) fails io.Error,
-  ) fails E | BadArchive | io.Error,
-) {
-  file = if input is some(path) { io.open(path) } else { none }
-  var reader = if file is some(opened) { opened.reader() } else { io.stdin() }
-  write_output(
-    input,
-    input_permissions(file),
-    output,
-    force,
-    write => fill(count => read_up_to(edit reader, count), write),
-  )
-}
-
 fn compress(options: Compress) {
   var accounts: Report? = if options.report { Report() } else { none }
-  var sizes = archive.Sizes { file: 0, archive: 0 }
-  convert(options.input.path(), options.output.path(), options.force, (read, write) => {
-    sizes = archive.compress(options.memory.size, edit accounts, read, write)
-  })
-
+  sizes = compress_file(options, edit accounts)
   if accounts is some(finished) { io.print_error(finished.text(sizes.file, sizes.archive)) }
 }
 
+fn compress_file(options: Compress, edit accounts: Report?) -> archive.Sizes {
+  var input = Input.open(options.input.path()), sizes = archive.Sizes { file: 0, archive: 0 }
+  limits = input.limits()
+  write_output(options.input.path(), limits, options.output.path(), options.force, write => {
+    sizes = archive.compress(options.memory.size, edit accounts, count => input.read(count), write)
+  })
+
+  sizes
+}
+
 fn decompress(options: Decompress) {
-  convert(options.input.path(), options.output.path(), options.force, (read, write) => {
-    archive.decompress(options.max_memory.size, read, write)
+  var input = Input.open(options.input.path())
+  limits = input.limits()
+  write_output(options.input.path(), limits, options.output.path(), options.force, write => {
+    archive.decompress(options.max_memory.size, count => input.read(count), write)
   })
 }
 

@@ -34,10 +34,10 @@ fn is_descriptor(path: Path) -> Bool {
 }
 
 // A file gets all that `fill` writes, or is left as it was. A stream gets all that comes before an
-// archive's damage. `limit` is the input's permissions, if it's a regular file.
+// archive's damage. `limits` are the permissions of what it's made from.
 fn write_output<E>(
   input: Path?,
-  limit: Permissions?,
+  limits: [Permissions],
   output: Path?,
   force: Bool,
   fill: fn(fn([u8]) fails io.Error) fails E | BadArchive | io.Error,
@@ -45,10 +45,10 @@ fn write_output<E>(
   // There are two ways to write, and neither starts until the output is checked.
   claim never uses files except [files.read, io.save_or_print, save_with]
   claim before save_with(saved, replaces, kept_to, _) {
-    last check_output(output: saved) returned _ and replaces == force and kept_to == limit
+    last check_output(output: saved) returned _ and replaces == force and kept_to == limits
   }
 
-  // This one takes no notice of the limit, so it's not for a file that has to be created or
+  // This one takes no notice of the limits, so it's not for a file that has to be created or
   // replaced.
   claim before io.save_or_print(saved, _) {
     last check_output(output: saved) returned target
@@ -57,7 +57,7 @@ fn write_output<E>(
 
   target = check_output(input, output, force)
   if output is some(path) and target is not :stream and not (force and is_descriptor(path)) {
-    save_with(path, force, limit, fill) catch io.Error { reason: :exists, .. } {
+    save_with(path, force, limits, fill) catch io.Error { reason: :exists, .. } {
       fail BadOutput.exists
     }
 
@@ -77,14 +77,14 @@ fn write_output<E>(
   if damage is some(problem) { fail problem }
 }
 
-// Like `io.save_with`, but the file is no more open than `limit`.
+// Like `io.save_with`, but the file is no more open than any of `limits`.
 //
 // Without `force`, it fails with `exists` if anything has the name. The rename itself finds that
 // out, so there's no moment at which another program's new file could be replaced.
 fn save_with<E>(
   output: Path,
   force: Bool,
-  limit: Permissions?,
+  limits: [Permissions],
   fill: fn(fn([u8]) fails io.Error) fails E | io.Error,
 ) {
   claim before Disk.draft(_, _, overwrite, _) { force or overwrite is :nothing }
@@ -101,7 +101,11 @@ fn save_with<E>(
   }
 
   // A new file is narrow from the start, since whoever opens it now can read it later.
-  mode = limit.map(input => privacy.narrowed_mode(Permissions { ..input, mode: 0o666 }, input))
+  var mode: privacy.Mode? = none
+  for input in limits {
+    mode = privacy.narrowed_mode(Permissions { ..input, mode: mode else 0o666 }, input)
+  }
+
   overwrite: system.Overwrite = if force { :writable } else { :nothing }
   draft = match Disk.draft(folder, name.bytes, overwrite, mode) {
     :ok(handle) => io.File.of(handle, path.display())
@@ -109,7 +113,7 @@ fn save_with<E>(
   }
 
   {
-    if limit is some(input) { keep_within(draft, input) }
+    if not limits.is_empty() { keep_within(draft, limits) }
     fill(bytes => draft.add(bytes))
     draft.sync()
     match Disk.publish(draft.handle, even_if_canceled: false, stays_open: true) {
@@ -127,22 +131,24 @@ fn save_with<E>(
 }
 
 // A draft may have taken the old file's mode, and its group isn't known until it exists.
-fn keep_within(draft: io.File, input: Permissions) {
+fn keep_within(draft: io.File, limits: [Permissions]) {
   // It never has an extra reader, and has an extra writer only if the disk wouldn't change that.
   claim if succeeds {
     last file_details.metadata_of returned details
-      and privacy.keeps_readers_out(permissions_of(details), input)
-      and (privacy.is_within(permissions_of(details), input) or file_details.set_metadata called)
+      and limits.all(input => privacy.keeps_readers_out(permissions_of(details), input))
+      and (limits.all(input => privacy.is_within(permissions_of(details), input))
+        or file_details.set_metadata called)
   }
 
   usual = permissions_of(file_details.metadata_of(draft))
-  if privacy.is_within(usual, input) { return }
+  mode = privacy.narrowed_to_all(usual, limits)
+  if mode == usual.mode { return }
 
   // Some disks, such as FAT, refuse a change of mode, and others ignore it.
-  file_details.set_metadata(draft, mode: privacy.narrowed_mode(usual, input)) catch failure {
+  file_details.set_metadata(draft, mode: mode) catch failure {
     if failure.reason is not :denied | :unsupported { fail failure }
   }
 
   changed = permissions_of(file_details.metadata_of(draft))
-  if not privacy.keeps_readers_out(changed, input) { fail BadOutput.too_open }
+  if not limits.all(input => privacy.keeps_readers_out(changed, input)) { fail BadOutput.too_open }
 }

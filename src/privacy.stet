@@ -1,4 +1,4 @@
-// Decides how open an output file may be, given its input.
+// Decides how open an output file may be, given its inputs.
 
 pub type Mode = Int where 0 <= it <= 0o7777
 
@@ -34,6 +34,28 @@ pub fn narrowed_mode(output: Permissions, input: Permissions) -> Mode {
   output.mode & (allowed | ~(for_group | for_others))
 }
 
+// The same, for an output that's made from many inputs.
+pub fn narrowed_to_all(output: Permissions, inputs: [Permissions]) -> Mode {
+  claim every input in inputs { is_within(Permissions { ..output, mode: result }, input) }
+  claim result & ~output.mode == 0 and result | 0o066 == output.mode | 0o066
+
+  var mode: Mode = output.mode
+  for input in inputs { mode = narrowed_mode(Permissions { ..output, mode }, input) }
+  mode
+}
+
+// What a folder allows its archive: whoever can't enter it gets no rights.
+pub fn limit_of_folder(folder: Permissions) -> Permissions {
+  claim every groups: [Int] {
+    result.rights_of(groups) == if folder.may_enter(groups) { folder.rights_of(groups) } else { 0 }
+  }
+
+  var mode: Mode = folder.mode
+  if mode & 0o010 == 0 { mode &= ~for_group }
+  if mode & 0o001 == 0 { mode &= ~for_others }
+  Permissions { ..folder, mode }
+}
+
 pub fn is_within(output: Permissions, input: Permissions) -> Bool {
   claim every groups: [Int] {
     if result { output.rights_of(groups) & ~input.rights_of(groups) == 0 }
@@ -55,6 +77,10 @@ pub fn keeps_readers_out(output: Permissions, input: Permissions) -> Bool {
 }
 
 spec fn Permissions.may_read(self, groups: [Int]) -> Bool { @rights_of(groups) & 4 != 0 }
+
+spec fn Permissions.may_enter(self, groups: [Int]) -> Bool {
+  (if groups.has(@group) { @mode >> 3 } else { @mode }) & 1 != 0
+}
 
 // What a member of just these groups may do, other than the owner: 4 to read, and 2 to write.
 spec fn Permissions.rights_of(self, groups: [Int]) -> Int {
