@@ -11,6 +11,7 @@ import tasks
 import unix
 import ./archive
 import ./framing { BadArchive }
+import ./listing
 import ./memory { Memory, max_memory }
 import ./privacy { Permissions }
 import ./report { Report }
@@ -22,6 +23,7 @@ claim never uses files except [files.read, write_output]
 type Command =
   | compress(Compress)      // compress a file
   | decompress(Decompress)  // restore a file from its archive
+  | list(Listing)           // show what's in a folder's archive
 
 data Compress {
   input: cli.FileOrDash,
@@ -39,6 +41,12 @@ data Decompress {
   force: Bool,  // replace OUTPUT if it exists
 }
 
+data Listing {
+  input: cli.FileOrDash,
+  // refuse an archive that needs more
+  max_memory: MemoryOption = MemoryOption { size: max_memory },
+}
+
 Command is cli.Cli
 
 Compress is cli.Cli {
@@ -52,6 +60,8 @@ Compress is cli.Cli {
 Decompress is cli.Cli {
   input as "INPUT", output as "OUTPUT", max_memory as "--max-memory SIZE", force as "-f --force"
 }
+
+Listing is cli.Cli { input as "ARCHIVE", max_memory as "--max-memory SIZE" }
 
 type MemoryOption { size: Memory }
 
@@ -129,6 +139,12 @@ fn decompress(options: Decompress) {
   })
 }
 
+fn list(options: Listing) {
+  var input = Input.open(options.input.path())
+  (catalog, _) = archive.open_folder(options.max_memory.size, count => input.read(count))
+  io.with_stdout(write => for item in catalog.items { write(listing.line(item.entry)) })
+}
+
 fn complain(exit_code: u8, message: Str) -> u8 {
   io.report(exit_code, "cmc: {system.unquoted_line(message)}")
 }
@@ -138,6 +154,7 @@ fn run(command: Command) -> u8 {
     match command {
       :compress(options) => compress(options)
       :decompress(options) => decompress(options)
+      :list(options) => list(options)
     }
   } catch failure {
     return match failure {

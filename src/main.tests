@@ -7,6 +7,8 @@ import server/scenarios {
   run_command, start_command, write_file,
 }
 import ./models { Model }
+import ./samples { file_entry, folder_entry, forged_catalog, link_entry }
+import ./entries { Entry }
 
 // This is long enough to repay the 56 bytes of headers.
 const poem = "The rain in Spain\nstays mainly in the plain.\n".repeat(4)
@@ -345,5 +347,32 @@ test "a disk whose modes are fixed is refused for an extra reader, and not for a
     main_host().edit_disk(disk => { disk.fixed_mode = fixed })
     expect run_command("compress poem out -m 256K").exit_code == exit_code
     expect io.exists("out") == (exit_code == 0)
+  })
+}
+
+// A folder's archive whose checksums are right, whatever its entries are.
+fn forged(listed: [Entry], contents: [u8] = []) -> List<u8> {
+  var packed = List<u8>(), rest = copy contents, report: Report? = none
+  _ = archive.compress(
+    300 << 10,
+    edit report,
+    _ => replace(edit rest, []),
+    bytes => packed.extend(bytes),
+    catalog: forged_catalog(listed),
+  )
+  packed
+}
+
+test "a listing needs only the catalog, and takes a dash and a limit on memory" with scenarios {
+  packed = forged([folder_entry("a"), file_entry("a/b", 3), link_entry("c\t", "/d\n")], "xyz")
+  with_tool(() => {
+    expect run_command("list -", input: packed[..packed.size - 43])
+      == CommandResult { stdout: "d 0 a\nf 3 a/b\nl 0 c\\x09 -> /d\\x0a\n" }
+    expect run_command("list -", input: packed[..packed.size - 44])
+      == refused(1, "the archive is incomplete")
+    expect run_command("list - --max-memory 256K", input: packed)
+      == refused(1, "the archive needs 300K, which is over --max-memory")
+    expect run_command("list poem.cmc")
+      == refused(2, "the archive is of a file, and not of a folder")
   })
 }
