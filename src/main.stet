@@ -1,5 +1,5 @@
 // The cmc command. This is the only module that touches files.
-part output
+part folder_input, output
 
 import cli
 import file_details
@@ -10,6 +10,8 @@ import system
 import tasks
 import unix
 import ./archive
+import ./catalog { Catalog }
+import ./entries { Attributes, Entry, Kind }
 import ./framing { BadArchive }
 import ./listing
 import ./memory { Memory, max_memory }
@@ -21,7 +23,7 @@ claim never uses files except [files.read, write_output]
 
 // A slow, strong compressor. INPUT and OUTPUT can be - for standard input and output.
 type Command =
-  | compress(Compress)      // compress a file
+  | compress(Compress)      // compress a file or a folder
   | decompress(Decompress)  // restore a file from its archive
   | list(Listing)           // show what's in a folder's archive
 
@@ -117,7 +119,12 @@ fn permissions_of(details: unix.Metadata) -> Permissions {
 
 fn compress(options: Compress) {
   var accounts: Report? = if options.report { Report() } else { none }
-  sizes = compress_file(options, edit accounts)
+  sizes = if options.input.path() is some(path) and io.stat(path)?.kind is some(:folder) {
+    compress_folder(path, options, edit accounts)
+  } else {
+    compress_file(options, edit accounts)
+  }
+
   if accounts is some(finished) { io.print_error(finished.text(sizes.file, sizes.archive)) }
 }
 
@@ -145,8 +152,11 @@ fn list(options: Listing) {
   io.with_stdout(write => for item in catalog.items { write(listing.line(item.entry)) })
 }
 
+fn warn(message: Str) { Log.line("cmc: {system.unquoted_line(message)}") }
+
 fn complain(exit_code: u8, message: Str) -> u8 {
-  io.report(exit_code, "cmc: {system.unquoted_line(message)}")
+  warn(message)
+  exit_code
 }
 
 fn run(command: Command) -> u8 {
@@ -166,6 +176,10 @@ fn run(command: Command) -> u8 {
         complain(2, "the archive is of a {wrong.found.name}, and not of a {wrong.wanted.name}")
       }
       BadOutput(problem) => complain(2, problem.message)
+      BadFolder(folder) => {
+        for problem in folder.problems { warn(problem) }
+        2
+      }
       io.Error(problem) => complain(2, "{problem}")
     }
   }

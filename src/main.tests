@@ -8,7 +8,6 @@ import server/scenarios {
 }
 import ./models { Model }
 import ./samples { file_entry, folder_entry, forged_catalog, link_entry }
-import ./entries { Entry }
 
 // This is long enough to repay the 56 bytes of headers.
 const poem = "The rain in Spain\nstays mainly in the plain.\n".repeat(4)

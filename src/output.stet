@@ -3,6 +3,7 @@ part of main
 
 table BadOutput | message: Str {
   is_input      | "the output is the same file as the input"
+  inside        | "the output is inside the folder"
   exists        | "the output already exists, and --force would replace it"
   too_open      | "the output can't be made as private as the input"
 }

@@ -1,0 +1,164 @@
+// Compresses a folder. Its catalog comes first in the archive, so the folder is surveyed before any
+// file is read, and again afterward, to see what has changed.
+part of main
+
+// These are all reported, so that one run finds everything that's in the way.
+data BadFolder { problems: List<Text> }
+
+fn compress_folder(path: Path, options: Compress, edit accounts: Report?) -> archive.Sizes {
+  output = options.output.path()
+  if output is some(named) {
+    destination = if options.force { file_details.resolve_link(named) } else { named }
+    if io.is_within(destination, path) { fail BadOutput.inside }
+  }
+
+  // It may also be in there by a hard link, or by the shell's `>`.
+  old_output = file_details.metadata(output else "/dev/stdout", follow: true)
+  top = io.Folder.open_to_read(path)
+  survey = Survey.of(top, old_output)
+  for message in survey.skipped { warn(message) }
+
+  var contents = Contents {}, sizes = archive.Sizes { file: 0, archive: 0 }
+  write_output(path, survey.limits.keys(), output, options.force, write => {
+    sizes = archive.compress(
+      options.memory.size,
+      edit accounts,
+      count => {
+        block = contents.read(top, survey, count)
+
+        // This comes before the archive's end, so that a failed run's stream doesn't have one.
+        if block.is_empty() { survey.compare(top, Survey.of(top, old_output)) }
+        block
+      },
+      write,
+      catalog: survey.catalog.encode(),
+    )
+  })
+
+  sizes
+}
+
+// What's in a folder.
+type Survey {
+  catalog: Catalog,
+  limits: Map<Permissions, Text> = Map(),  // What the archive is narrowed by, and a path for each.
+  skipped: Set<Text> = Set(),              // A message for each pipe, socket and device.
+  problems: List<Text> = [],
+}
+
+fn Survey.of(top: io.Folder, output: unix.Metadata?) -> Survey {
+  details = file_details.metadata_of(top)
+  var survey = Survey { catalog: Catalog(attributes_of(details)) }
+  survey.limits[limit_of(details)] = ""
+
+  var waiting = paths_in(top, "").reversed()
+  while waiting.pop() is some(path) {
+    stop_if_canceled(top.name)
+    waiting.append(survey.visit(top, path, output).reversed()) catch io.Error(failure) {
+      survey.problems.push("{failure}")
+    }
+  }
+
+  if not survey.problems.is_empty() { fail BadFolder { problems: survey.problems } }
+  survey
+}
+
+// Records one entry, and returns the paths in it if it's a folder.
+fn Survey.visit(edit self, top: io.Folder, path: Str, output: unix.Metadata?) -> List<Text> {
+  details = file_details.metadata_in(top, path) else fail top.error(path, :missing)
+  kind: Kind = match details.kind {
+    :file => :file(details.size)
+    :folder => :folder
+    :link => :link(file_details.link_target_in(top, path))
+    else => {
+      @skipped.add(about(top, path, "skipped, since it isn't a file, a folder or a link"))
+      return []
+    }
+  }
+
+  if output is some(other) and details.is_same_file(other) { fail BadOutput.inside }
+
+  // It's better to find an unreadable file now than minutes from now.
+  if kind is :file(_) { _ = top.open(path) }
+  if kind is not :link(_) { @limits[limit_of(details)] = path }
+
+  entry = Entry { path: system.raw_name_bytes(path), kind, attributes: attributes_of(details) }
+  @catalog.add(entry) catch flaw {
+    @problems.push(about(top, path, flaw.message))
+    return []
+  }
+
+  if details.kind is :folder { paths_in(top, path) } else { [] }
+}
+
+// They're sorted by their bytes. Their text sorts differently if it isn't UTF-8.
+fn paths_in(top: io.Folder, path: Str) -> List<Text> {
+  names = top.list_names(path).map(name => system.raw_name_bytes(name)).sorted()
+  prefix: Text = if path.is_empty() { "" } else { "{path}/" }
+  names.map(name => prefix + system.decode_file_name(name))
+}
+
+fn attributes_of(details: unix.Metadata) -> Attributes {
+  Attributes { mode: details.mode & 0o777, modified: details.modified.seconds }
+}
+
+fn limit_of(details: unix.Metadata) -> Permissions {
+  own = permissions_of(details)
+  if details.kind is :folder { privacy.limit_of_folder(own) } else { own }
+}
+
+fn about(top: io.Folder, path: Str, remark: Str) -> Text { "\"{top.name_of(path)}\": {remark}" }
+
+// Whether an archive that's been narrowed by this survey is private enough for `limit` too.
+fn Survey.covers(self, limit: Permissions) -> Bool {
+  @limits.any((known, _) => privacy.is_within(known, limit))
+}
+
+// Fails if an entry has another size, kind or target in the later survey, or is too private for the
+// archive now. Names each one that's new.
+fn Survey.compare(self, top: io.Folder, later: Survey) {
+  for limit, path in later.limits {
+    if not @covers(limit) { fail top.error(path, :changed) }
+  }
+
+  for item in later.catalog.items {
+    path = system.decode_file_name(item.entry.path)
+    if @catalog.find(item.entry.path) is some(earlier) {
+      if earlier.entry.kind != item.entry.kind { fail top.error(path, :changed) }
+    } else {
+      warn(about(top, path, "skipped, since it appeared during the run"))
+    }
+  }
+
+  for message in later.skipped.difference(@skipped) { warn(message) }
+}
+
+// Reads a survey's files as one stream. It's `offset` bytes into item number `item`.
+type Contents { item: Size = 0, offset: Size = 0, file: io.File? = none }
+
+// Returns the next `count` bytes, or fewer after the last file.
+fn Contents.read(edit self, top: io.Folder, survey: Survey, count: Size) -> List<u8> {
+  var bytes = List<u8>()
+  while bytes.size < count and survey.catalog.items.get(@item) is some(item) {
+    stop_if_canceled(top.name)
+    if item.entry.kind is :file(size) {
+      file = @file.take() else top.open(system.decode_file_name(item.entry.path))
+      if not survey.covers(limit_of(file_details.metadata_of(file))) { fail file.error(:changed) }
+
+      wanted = min(count - bytes.size, size - @offset)
+      bytes.append(file.read_exact(@offset, wanted) else fail file.error(:changed))
+      @offset += wanted
+      if @offset < size {
+        @file = file
+        break
+      }
+
+      if file.read_exact(size, 1) is not none { fail file.error(:changed) }
+    }
+
+    @item += 1
+    @offset = 0
+  }
+
+  bytes
+}

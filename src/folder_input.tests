@@ -1,0 +1,149 @@
+import sim
+import server/scenarios { CommandResult, main_host, run_command, write_file }
+
+// Runs a test's commands on a machine that has the folder site, and site.cmc.
+fn with_site(scene: fn()) {
+  files: List<(Str, [u8])> = [
+    ("site/a.txt", "beside the folder\n"),
+    ("site/a/z.txt", "inside the folder\ninside the folder\n"),
+    ("site/a/deep/empty", ""),
+    ("site/.hidden", "x\n"),
+    ("site/B é.txt", "café\n"),
+    ("site/back\\slash", "odd"),
+  ]
+  scenarios.run(main, autostart: false, files: files, () => {
+    expect run_command("compress site site.cmc -m 1M") == CommandResult {}
+    scene()
+  })
+}
+
+const site_listing = """
+  f 2 .hidden
+  f 6 B é.txt
+  d 0 a
+  d 0 a/deep
+  f 0 a/deep/empty
+  f 36 a/z.txt
+  f 18 a.txt
+  f 3 back\\x5cslash
+
+  """
+
+test "a folder's names are listed in byte order, each folder's contents after it" with scenarios {
+  with_site(() => {
+    expect run_command("list site.cmc") == CommandResult { stdout: site_listing }
+  })
+}
+
+test "a pipe is skipped and named" with scenarios {
+  with_site(() => {
+    file_details.make_pipe("site/a/pipe", 0o600)
+    expect run_command("compress site out -m 256K")
+      == refused(0, "\"site/a/pipe\": skipped, since it isn't a file, a folder or a link")
+    expect run_command("list out").stdout == site_listing and details_of("out").mode == 0o644
+  })
+}
+
+test "all that's unreadable or couldn't be restored is named, and fails the run" with scenarios {
+  with_site(() => {
+    for path in ["site/a/deep/empty", "site/a.txt"] { file_details.chmod(system.any_path(path), 0) }
+    file_details.make_folder("site/shut", 0o300)
+    write_file("site/.partial-tree-of-x/y", "")
+    result = run_command("compress site out -m 256K")
+    expect result.exit_code == 2 and not io.exists("out")
+    expect result.stderr.lines().map(line => copy (line.split('"').get(1) else ""))
+      == ["site/.partial-tree-of-x", "site/a/deep/empty", "site/a.txt", "site/shut"]
+  })
+}
+
+test "an archive inside its folder is refused" with scenarios {
+  output = each("site/a/deep/new", "site/a.txt --force", "site/a/../new", "hard --force")
+  with_site(() => {
+    file_details.make_hard_link("site/a.txt", "hard")
+    expect run_command("compress site {output} -m 256K")
+      == refused(2, "the output is inside the folder")
+  })
+}
+
+test "a folder's report counts the files' bytes, and doesn't change the archive" with scenarios {
+  with_site(() => {
+    report = run_command("compress site out -m 1M --report").stderr
+    expect report.ends_with("\n65 bytes became {bytes_of("site.cmc").size}.\n")
+    expect bytes_of("out") == bytes_of("site.cmc")
+
+    // With only names, the models have nothing to their credit.
+    rows = run_command("compress site/a/deep names -m 1M -r").stderr
+      .lines()
+      .map(line => line.words().list().join(" "))
+    expect rows.has("format -{bytes_of("names").size} -") and rows.has("order 0 - 0 -")
+  })
+}
+
+test "an archive loses the rights that any file or folder withholds" (
+  withheld: [Mode; 3],
+  is_same_group: [Bool; 3],
+) with scenarios {
+  with_site(() => {
+    main_host().edit_disk(disk => { disk.default_umask = 0 })
+    write_file("top/folder/file", "")
+    var expected: Mode = 0o666
+    for at, path in ["top", "top/folder", "top/folder/file"] {
+      var mode: Mode = 0o777 & ~(withheld[at] & 0o077)
+      file_details.chown(system.any_path(path), none, if is_same_group[at] { 0 } else { 7 })
+      file_details.chmod(system.any_path(path), mode)
+      if at < 2 and mode / 8 % 2 == 0 { mode &= 0o707 }
+      if at < 2 and mode % 2 == 0 { mode &= 0o770 }
+      expected = plain_mode(expected, mode, is_same_group[at])
+    }
+
+    expect run_command("compress top out -m 256K") == CommandResult {}
+    expect details_of("out").mode == expected
+  })
+}
+
+type Meddling = grow | shrink | hide | add
+
+fn meddle(how: Meddling) {
+  match how {
+    :grow => write_file("top/file", "four")
+    :shrink => write_file("top/file", "to")
+    :hide => file_details.chmod("top/file", 0o600)
+    :add => write_file("top/new", "")
+  }
+}
+
+test "a change is noticed, whether it's before the file is read or after" with scenarios {
+  (how, written) = (each(Meddling.all), each("CMC", "one"))
+  with_site(() => {
+    // The change comes at the first file operation after the draft has those bytes.
+    var operation = 0
+    loop {
+      operation += 1
+      io.remove("out")
+      write_file("top/file", "one")
+      (result, is_changed) = sim.pause_at_file_operation(
+        operation,
+        1m,
+        () => run_command("compress top out -m 256K"),
+        _ => {
+          is_due = io.list_names(".")
+            .any(name => name.starts_with(".") and bytes_of(name).contains(written))
+          if is_due { meddle(how) }
+          is_due
+        },
+      )
+      expect is_changed is not none
+      if is_changed == false { continue }
+
+      expect io.exists("out") == (how is :add)
+      expect result
+        == if how is :add {
+          refused(0, "\"top/new\": skipped, since it appeared during the run")
+        } else {
+          refused(2, "{io.error("top/file", :changed)}")
+        }
+
+      break
+    }
+  })
+}
