@@ -1,22 +1,6 @@
 import sim
 import server/scenarios { CommandResult, main_host, run_command, write_file }
 
-// Runs a test's commands on a machine that has the folder site, and site.cmc.
-fn with_site(scene: fn()) {
-  files: List<(Str, [u8])> = [
-    ("site/a.txt", "beside the folder\n"),
-    ("site/a/z.txt", "inside the folder\ninside the folder\n"),
-    ("site/a/deep/empty", ""),
-    ("site/.hidden", "x\n"),
-    ("site/B é.txt", "café\n"),
-    ("site/back\\slash", "odd"),
-  ]
-  scenarios.run(main, autostart: false, files: files, () => {
-    expect run_command("compress site site.cmc -m 1M") == CommandResult {}
-    scene()
-  })
-}
-
 const site_listing = """
   f 2 .hidden
   f 6 B é.txt

@@ -1,16 +1,18 @@
 // The cmc command. This is the only module that touches files.
-part folder_input, output
+part folder_input, folder_output, output
 
 import cli
+import error
 import file_details
+import file_trees
 import io
 import settings
 import sockets
-import system
+import system { EntryMetadata }
 import tasks
 import unix
 import ./archive
-import ./catalog { Catalog }
+import ./catalog { Catalog, Item }
 import ./entries { Attributes, Entry, Kind }
 import ./framing { BadArchive }
 import ./listing
@@ -18,13 +20,13 @@ import ./memory { Memory, max_memory }
 import ./privacy { Permissions }
 import ./report { Report }
 
-// Files are only changed by `write_output`, whose own claims say when.
-claim never uses files except [files.read, write_output]
+// Files are only changed by these two, whose own claims say when.
+claim never uses files except [files.read, write_output, write_folder]
 
 // A slow, strong compressor. INPUT and OUTPUT can be - for standard input and output.
 type Command =
   | compress(Compress)      // compress a file or a folder
-  | decompress(Decompress)  // restore a file from its archive
+  | decompress(Decompress)  // restore a file or a folder from its archive
   | list(Listing)           // show what's in a folder's archive
 
 data Compress {
@@ -97,6 +99,13 @@ fn Input.read(edit self, count: Size) -> List<u8> {
   bytes
 }
 
+// Looks at the header, and leaves it to be read. Whoever reads it reports any damage.
+fn Input.holds_folder(edit self) -> Bool {
+  _ = @reader.fill(framing.header_size)
+  header = framing.Header.decode(@reader.buffered()) catch _ { return false }
+  header.version.subject is :folder
+}
+
 // This is where a long run notices a signal.
 fn stop_if_canceled(name: Str) {
   if not tasks.yield_now() { fail io.Error { path: name, reason: :canceled } }
@@ -140,6 +149,14 @@ fn compress_file(options: Compress, edit accounts: Report?) -> archive.Sizes {
 
 fn decompress(options: Decompress) {
   var input = Input.open(options.input.path())
+
+  // A stream may keep it waiting for the header, so a mistake in the output is reported first.
+  if input.reader.size() is none {
+    _ = check_output(options.input.path(), options.output.path(), options.force)
+  }
+
+  if input.holds_folder() { return decompress_folder(input, options) }
+
   limits = input.limits()
   write_output(options.input.path(), limits, options.output.path(), options.force, write => {
     archive.decompress(options.max_memory.size, count => input.read(count), write)
@@ -180,6 +197,7 @@ fn run(command: Command) -> u8 {
         for problem in folder.problems { warn(problem) }
         2
       }
+      error.Error(problem) => complain(2, problem.operator_message())
       io.Error(problem) => complain(2, "{problem}")
     }
   }

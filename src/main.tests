@@ -20,6 +20,22 @@ fn with_tool(scene: fn()) {
   })
 }
 
+// Runs a test's commands on a machine that has the folder site, and site.cmc.
+fn with_site(scene: fn()) {
+  files: List<(Str, [u8])> = [
+    ("site/a.txt", "beside the folder\n"),
+    ("site/a/z.txt", "inside the folder\ninside the folder\n"),
+    ("site/a/deep/empty", ""),
+    ("site/.hidden", "x\n"),
+    ("site/B é.txt", "café\n"),
+    ("site/back\\slash", "odd"),
+  ]
+  scenarios.run(main, autostart: false, files: files, () => {
+    expect run_command("compress site site.cmc -m 1M") == CommandResult {}
+    scene()
+  })
+}
+
 fn bytes_of(name: Str) -> List<u8> { read_file_bytes(name) else panic("{name} is missing") }
 
 fn refused(exit_code: Int, message: Str) -> CommandResult {

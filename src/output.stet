@@ -1,11 +1,13 @@
 // Decides whether the output may be written, and writes it.
 part of main
 
-table BadOutput | message: Str {
-  is_input      | "the output is the same file as the input"
-  inside        | "the output is inside the folder"
-  exists        | "the output already exists, and --force would replace it"
-  too_open      | "the output can't be made as private as the input"
+table BadOutput    | message: Str {
+  is_input         | "the output is the same file as the input"
+  inside           | "the output is inside the folder"
+  exists           | "the output already exists, and --force would replace it"
+  folder_exists    | "the output already exists, and a folder never replaces anything"
+  folder_to_stream | "a folder can't go to standard output"
+  too_open         | "the output can't be made as private as the input"
 }
 
 // What has the output's name. A stream is standard output, or anything but a regular file.
@@ -92,14 +94,9 @@ fn save_with<E>(
   claim before Disk.publish(_, _, _) { io.File.sync returned _ }
 
   path = if force { file_details.resolve_link(output) } else { output }
-  name = path.name() else fail io.error(path, :invalid)
-  if path.display().ends_with("/") { fail io.error(path, :invalid) }
+  if path.name() is none or path.display().ends_with("/") { fail io.error(path, :invalid) }
 
-  // Unlike an `io.Folder`, this needs no right to the rest of the folder.
-  folder = match Disk.open_to_change(:path(path)) {
-    :ok(handle) => handle
-    :failed(reason) => fail io.error(path, reason)
-  }
+  folder = open_folder_of(path)
 
   // A new file is narrow from the start, since whoever opens it now can read it later.
   var mode: privacy.Mode? = none
@@ -108,10 +105,7 @@ fn save_with<E>(
   }
 
   overwrite: system.Overwrite = if force { :writable } else { :nothing }
-  draft = match Disk.draft(folder, name.bytes, overwrite, mode) {
-    :ok(handle) => io.File.of(handle, path.display())
-    :failed(reason) => fail io.error(path, reason)
-  }
+  draft = create_draft(folder, path, overwrite, mode)
 
   {
     if not limits.is_empty() { keep_within(draft, limits) }
@@ -129,6 +123,27 @@ fn save_with<E>(
   }
 
   as_cleanup(() => io.sync_parent(path))
+}
+
+// Unlike an `io.Folder`, this needs no right to the rest of the folder.
+fn open_folder_of(path: Path) -> system.OpenFile {
+  match Disk.open_to_change(:path(path)) {
+    :ok(handle) => handle
+    :failed(reason) => fail io.error(path, reason)
+  }
+}
+
+fn create_draft(
+  folder: system.OpenFile,
+  path: Path,
+  overwrite: system.Overwrite,
+  mode: Int?,
+) -> io.File {
+  name = path.name() else fail io.error(path, :invalid)
+  match Disk.draft(folder, name.bytes, overwrite, mode) {
+    :ok(handle) => io.File.of(handle, path.display())
+    :failed(reason) => fail io.error(path, reason)
+  }
 }
 
 // A draft may have taken the old file's mode, and its group isn't known until it exists.

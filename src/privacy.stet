@@ -44,6 +44,22 @@ pub fn narrowed_to_all(output: Permissions, inputs: [Permissions]) -> Mode {
   mode
 }
 
+// The same, for a folder that's restored from `input`.
+pub fn narrowed_folder_mode(output: Permissions, input: Permissions) -> Mode {
+  claim is_within(Permissions { ..output, mode: result }, input)
+
+  // Whoever can't read the archive can't enter the folder.
+  claim every groups: [Int] {
+    if (Permissions { ..output, mode: result }).may_enter(groups) { input.may_read(groups) }
+  }
+
+  claim result & ~output.mode == 0 and result | 0o077 == output.mode | 0o077
+  claim if input.mode & 0o044 == 0o044 { result & 0o055 == output.mode & 0o055 }
+
+  readers = narrowed_mode(Permissions { ..output, mode: 0o044 }, input)
+  narrowed_mode(output, input) & ((readers >> 2) | ~0o011)
+}
+
 // What a folder allows its archive: whoever can't enter it gets no rights.
 pub fn limit_of_folder(folder: Permissions) -> Permissions {
   claim every groups: [Int] {

@@ -1,0 +1,123 @@
+// Restores from a folder's archive.
+part of main
+
+// An archive that's been read as far as its files' contents.
+type Packed { input: Input, unpacker: archive.Unpacker }
+
+fn Packed.piece(edit self, start: Size, end: Size) -> List<u8> {
+  @unpacker.piece(start, end, count => @input.read(count))
+}
+
+fn Packed.finish(edit self) { @unpacker.finish(count => @input.read(count)) }
+
+fn decompress_folder(take input: Input, options: Decompress) {
+  limits = input.limits()
+  (catalog, unpacker) = archive.open_folder(options.max_memory.size, count => input.read(count))
+  var packed = Packed { input, unpacker }
+  output = options.output.path() else fail BadOutput.folder_to_stream
+  write_folder(output, limits, catalog.top, catalog.items, edit packed)
+}
+
+// Makes a new folder, whole or not at all. Until then it's in one that only this user can enter.
+fn write_folder(
+  output: Path,
+  limits: [Permissions],
+  top: Attributes,
+  items: [Item],
+  edit packed: Packed,
+) {
+  // Whatever the archive holds, it's only given to one save, which can't replace anything.
+  claim never uses files except [files.read, try_disk, file_trees.save_tree_preserving]
+  claim before file_trees.save_tree_preserving(saved, options, _, _, _) {
+    saved.bytes == output.bytes and not options.replace_target and not options.allow_empty_target
+  }
+
+  if io.exists(output) { fail BadOutput.folder_exists }
+  disk = try_disk(output)
+  var mode: privacy.Mode = disk.fixed_mode else top.mode
+  for limit in limits {
+    mode = privacy.narrowed_folder_mode(Permissions { mode, group: disk.group }, limit)
+  }
+
+  if disk.fixed_mode is some(fixed) and fixed & 0o055 != mode & 0o055 { fail BadOutput.too_open }
+
+  keep = file_trees.Preserve { modes: disk.fixed_mode is none }
+  var has_begun = false, next: Size = 0, at: Size = 0, end: Size = 0
+  untimed = file_trees.save_tree_preserving(output, tree_options(), keep, none, (_, edit bytes) => {
+    if not replace(edit has_begun, true) {
+      // The save has made the top folder already.
+      return :folder("", EntryMetadata {
+        mode: mode & 0o777,
+        modified: top.modified,
+        is_duplicate: true,
+      })
+    }
+
+    if at < end {
+      piece = packed.piece(at, end)
+      at += piece.size
+      bytes.append(piece)
+      return :bytes
+    }
+
+    item = items.get(next) else {
+      packed.finish()
+      return :done
+    }
+
+    (next, at, end) = (next + 1, item.start, item.start + item.entry.size())
+    step_for(item.entry)
+  })
+
+  for name in untimed {
+    warn("\"{output.display()}/{name}\": its time couldn't be set")
+  }
+}
+
+// The catalog has checked the entries, so there are no more limits here.
+fn tree_options() -> system.TreeOptions {
+  system.TreeOptions {
+    max_total_bytes: Size.largest(),
+    max_entries: Size.largest(),
+    max_name_bytes: Size.largest(),
+    max_depth: Size.largest(),
+    special_files: :inside_links_or_reject,
+    allow_control_chars: true,
+  }.any_links()
+}
+
+fn step_for(entry: Entry) -> system.UnpackStep {
+  name = system.decode_file_name(entry.path)
+  kept = EntryMetadata { mode: entry.attributes.mode, modified: entry.attributes.modified }
+  match entry.kind {
+    :file(_) => :file(name, kept)
+    :folder => :folder(name, kept)
+    :link(target) => :link(name, system.decode_file_name(target), EntryMetadata {})
+  }
+}
+
+// What a disk gives to new files and folders in some place. Some, such as FAT, choose the mode too.
+data NewFiles { group: Int, fixed_mode: privacy.Mode? }
+
+// Finds that out from an empty draft of the output, which it then removes.
+fn try_disk(output: Path) -> NewFiles {
+  claim Disk.publish never called
+
+  // A disk that chooses the mode would let the owner write, too.
+  asked = 0o500
+  folder = open_folder_of(output)
+  draft = create_draft(folder, output, :nothing, asked)
+  details = file_details.metadata_of(draft) catch failure {
+    _ = Disk.unlink(draft.handle)
+    fail failure
+  }
+
+  if Disk.unlink(draft.handle) is :failed(reason) { fail draft.error(reason) }
+  if details.mode & ~asked == 0 { return NewFiles { group: details.group, fixed_mode: none } }
+
+  // Its folders may have another mode than its files.
+  NewFiles {
+    group: details.group,
+    fixed_mode: details.mode | file_details.metadata_of(folder).mode,
+  }
+}
