@@ -11,6 +11,8 @@ import ./framing { BadArchive }
 // The files' contents follow one another, and `start` is how many bytes come before this entry's.
 pub data Item { entry: Entry, start: Size }
 
+pub fn Item.end(self) -> Size { @start + @entry.size() }
+
 pub type Catalog {
   pub readonly top: Attributes,
   pub readonly items: List<Item> = [],
@@ -35,6 +37,16 @@ const reserved_prefix = ".partial-tree-"
 pub fn Catalog.new(top: Attributes) -> Catalog { Catalog { top } }
 
 pub fn Catalog.find(self, path: [u8]) -> read Item? { @items[try @places.get(path)] }
+
+// Returns all that's below one of its folders, with paths that are relative to that.
+pub fn Catalog.below(self, folder: [u8]) -> List<Item> {
+  prefix = concat([folder, "/"])
+  @items.filter_map(item => item.without_prefix(prefix))
+}
+
+fn Item.without_prefix(self, prefix: [u8]) -> Item? {
+  Item { ..self, entry: Entry { ..@entry, path: try @entry.path.strip_prefix(prefix) } }
+}
 
 pub fn Catalog.add(edit self, take entry: Entry) fails Flaw {
   slash = entry.path.find_last('/')

@@ -8,30 +8,82 @@ fn Packed.piece(edit self, start: Size, end: Size) -> List<u8> {
   @unpacker.piece(start, end, count => @input.read(count))
 }
 
+fn Packed.copy_file(edit self, item: Item, write: fn([u8]) fails io.Error) {
+  var at: Size = item.start
+  while at < item.end() {
+    piece = @piece(at, item.end())
+    write(piece)
+    at += piece.size
+  }
+}
+
 fn Packed.finish(edit self) { @unpacker.finish(count => @input.read(count)) }
 
 fn decompress_folder(take input: Input, options: Decompress) {
   limits = input.limits()
   (catalog, unpacker) = archive.open_folder(options.max_memory.size, count => input.read(count))
   var packed = Packed { input, unpacker }
-  output = options.output.path() else fail BadOutput.folder_to_stream
-  write_folder(output, limits, catalog.top, catalog.items, edit packed)
+  output = options.output.path()
+  only = options.only else return write_folder(
+    output,
+    limits,
+    catalog.top,
+    catalog.items,
+    edit packed,
+    :whole_archive,
+  )
+
+  item = find_listed(catalog, only.text())
+  attributes = item.entry.attributes
+  match item.entry.kind {
+    :link(_) => fail BadChoice.link
+    :folder => {
+      write_folder(output, limits, attributes, catalog.below(item.entry.path), edit packed, :part)
+    }
+    :file(_) => write_output(
+      options.input.path(),
+      limits,
+      output,
+      options.force,
+      write => packed.copy_file(item, write),
+      restored: attributes,
+    )
+  }
 }
+
+table BadChoice | message: Str {
+  unlisted      | "--only names a path that the archive doesn't list"
+  link          | "--only names a link, and not a file or a folder"
+}
+
+fn find_listed(catalog: Catalog, argument: Str) -> Item {
+  spelling = system.raw_name_bytes(argument)
+  catalog.items.first_where(item => listing.spelled(item.entry.path).bytes == spelling)
+    else fail BadChoice.unlisted
+}
+
+// A part stops reading once it has its files.
+type Extent = whole_archive | part
 
 // Makes a new folder, whole or not at all. Until then it's in one that only this user can enter.
 fn write_folder(
-  output: Path,
+  named: Path?,
   limits: [Permissions],
   top: Attributes,
   items: [Item],
   edit packed: Packed,
+  extent: Extent,
 ) {
   // Whatever the archive holds, it's only given to one save, which can't replace anything.
   claim never uses files except [files.read, try_disk, file_trees.save_tree_preserving]
   claim before file_trees.save_tree_preserving(saved, options, _, _, _) {
-    saved.bytes == output.bytes and not options.replace_target and not options.allow_empty_target
+    named is some(path)
+      and saved.bytes == path.bytes
+      and not options.replace_target
+      and not options.allow_empty_target
   }
 
+  output = named else fail BadOutput.folder_to_stream
   if io.exists(output) { fail BadOutput.folder_exists }
   disk = try_disk(output)
   var mode: privacy.Mode = disk.fixed_mode else top.mode
@@ -61,17 +113,15 @@ fn write_folder(
     }
 
     item = items.get(next) else {
-      packed.finish()
+      if extent is :whole_archive { packed.finish() }
       return :done
     }
 
-    (next, at, end) = (next + 1, item.start, item.start + item.entry.size())
+    (next, at, end) = (next + 1, item.start, item.end())
     step_for(item.entry)
   })
 
-  for name in untimed {
-    warn("\"{output.display()}/{name}\": its time couldn't be set")
-  }
+  for name in untimed { warn_of_time("{output.display()}/{name}") }
 }
 
 // The catalog has checked the entries, so there are no more limits here.

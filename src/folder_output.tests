@@ -1,5 +1,7 @@
 import codec
+import shlex
 import server/scenarios { CommandResult, check_all_or_nothing, main_host, run_command }
+import ./samples { file_entry, folder_entry, link_entry }
 
 // Describes all that an archive keeps of a folder.
 fn tree_of(name: Str) -> List<Text> {
@@ -59,6 +61,29 @@ fn grow_tree(shoots: [Shoot]) {
   }
 }
 
+fn check_listed(entry: io.WalkEntry, lines: [Text]) {
+  spelling = listing.spelled(system.raw_name_bytes(entry.name))
+  result = run_command(
+    shlex.join(["decompress", "-", "part", "--only={spelling}"]),
+    input: bytes_of("tree.cmc"),
+  )
+  match entry.stat.kind {
+    :link => {
+      expect lines.has("l 0 {spelling} -> {listing.spelled(file_details.link_target(entry.path))}")
+      expect result == refused(2, "--only names a link, and not a file or a folder")
+    }
+    :folder =>
+      expect lines.has("d 0 {spelling}") and tree_of("part") == tree_of("back/{entry.name}")
+    else => {
+      whole = file_details.metadata(entry.path, follow: false) else panic("it's listed")
+      expect lines.has("f {whole.size} {spelling}") and bytes_of("part") == io.read(entry.path)
+      expect details_of("part").mode == whole.mode and details_of("part").modified == whole.modified
+    }
+  }
+
+  io.remove_tree("part")
+}
+
 test "any folder comes back, whatever the umask" (shoots: List<Shoot>, umask: u8) with scenarios {
   scenarios.run(main, autostart: false, () => {
     grow_tree(shoots.first_items(8))
@@ -66,6 +91,12 @@ test "any folder comes back, whatever the umask" (shoots: List<Shoot>, umask: u8
     expect run_command("compress tree tree.cmc -m 256K") == CommandResult {}
     expect run_command("decompress - back", input: bytes_of("tree.cmc")) == CommandResult {}
     expect tree_of("back") == tree_of("tree")
+
+    // The listing has a line for each entry and no more, and --only gives the same as the whole.
+    lines = run_command("list tree.cmc").stdout.split('\n').map(line => Text(line))
+    restored = io.walk("back", _ => true)
+    expect lines.size == restored.size + 1
+    for entry in restored { check_listed(entry, lines) }
   })
 }
 
@@ -97,8 +128,10 @@ test "a damaged archive leaves nothing behind" with scenarios {
 }
 
 test "whatever fails, a folder's output is whole or isn't there" with scenarios {
-  command = each("compress top out -m 256K", "decompress top.cmc out")
+  command =
+    each("compress top out -m 256K", "decompress top.cmc out", "decompress top.cmc out --only a/b")
   scenarios.run(main, autostart: false, files: [("top/a/b", "text")], () => {
+    file_details.chmod("top/a/b", 0o444)
     expect run_command("compress top top.cmc -m 256K") == CommandResult {}
     check_all_or_nothing(command)
   })
@@ -141,5 +174,73 @@ test "a disk whose modes are fixed gets a folder unless it lets in a reader" wit
       }
 
     expect io.list_names("stick").size == Int(is_allowed)
+  })
+}
+
+test "one file or one folder can be restored" with scenarios {
+  with_site(() => {
+    expect run_command("decompress site.cmc - --only a/z.txt")
+      == CommandResult { stdout: "inside the folder\ninside the folder\n" }
+    expect run_command("decompress site.cmc part --only a") == CommandResult {}
+    expect run_command("decompress site.cmc part --force")
+      == refused(2, "the output already exists, and a folder never replaces anything")
+    expect run_command("compress part part/deep/part.cmc -m 1M")
+      == refused(2, "the output is inside the folder")
+    expect run_command("compress part part.cmc -m 1M") == CommandResult {}
+    expect run_command("list part.cmc")
+      == CommandResult { stdout: "d 0 deep\nf 0 deep/empty\nf 36 z.txt\n" }
+  })
+}
+
+test "--only takes just a listed spelling, in a folder's archive" with scenarios {
+  with_site(() => {
+    expect run_command(`decompress site.cmc - --only 'back\x5cslash'`).stdout == "odd"
+    for path in ["", ".", "a/", "./a", "z.txt", `back\slash`, `back\x5Cslash`, `\x61`] {
+      expect run_command("decompress site.cmc out --only '{path}'")
+        == refused(2, "--only names a path that the archive doesn't list")
+    }
+
+    expect run_command("compress site/a.txt a.cmc -m 256K") == CommandResult {}
+    expect run_command("decompress a.cmc out --only a.txt")
+      == refused(2, "the archive is of a file, and not of a folder")
+    expect not io.exists("out")
+  })
+}
+
+test "one file replaces another only by force, and is narrowed by its archive" with scenarios {
+  with_site(() => {
+    io.save("old", "replace me")
+    give("old", 0o777, 0)
+    give("site.cmc", 0o640, 0)
+    expect run_command("decompress site.cmc old --only a.txt").exit_code == 2
+    expect run_command("decompress site.cmc site/a --only a.txt -f").exit_code == 2
+    expect run_command("decompress site.cmc site.cmc --only a.txt -f").exit_code == 2
+    expect run_command("decompress site.cmc old --only a.txt -f") == CommandResult {}
+    expect bytes_of("old") == bytes_of("site/a.txt") and details_of("old").mode == 0o640
+  })
+}
+
+test "--only is stopped by damage in its own blocks, and not in later ones" with scenarios {
+  packed =
+    forged([folder_entry("a"), file_entry("a/b", 3), folder_entry("c"), file_entry("c/d")], "xyz")
+  (path, spare) = each(("a", 20), ("a/b", 20), ("c", 43), ("c/d", 43))
+  with_tool(() => {
+    command = "decompress - out --only {path}"
+    expect run_command(command, input: packed[..packed.size - spare - 1]).exit_code == 1
+    expect not io.exists("out")
+    expect run_command(command, input: packed[..packed.size - spare]) == CommandResult {}
+  })
+}
+
+test "every command refuses an unsafe path, even one that it wasn't asked for" with scenarios {
+  path = each("/tmp/x", "../x", "d/../../x", "d//x", "d/.", "f", "f/x", "l", "l/x")
+  packed = forged([folder_entry("d"), file_entry("f"), link_entry("l", ".."), file_entry(path)])
+  with_tool(() => {
+    before = tree_of(".")
+    for command in ["list -", "decompress - out", "decompress - out --only f"] {
+      expect run_command(command, input: packed) == refused(1, "the archive is damaged")
+    }
+
+    expect tree_of(".") == before
   })
 }

@@ -42,7 +42,8 @@ data Decompress {
   output: cli.FileOrDash,
   // refuse an archive that needs more
   max_memory: MemoryOption = MemoryOption { size: max_memory },
-  force: Bool,  // replace OUTPUT if it exists
+  only: cli.Setting?,  // restore just this file or folder, spelled as it's listed
+  force: Bool,         // replace OUTPUT if it exists, unless either is a folder
 }
 
 data Listing {
@@ -62,7 +63,11 @@ Compress is cli.Cli {
 }
 
 Decompress is cli.Cli {
-  input as "INPUT", output as "OUTPUT", max_memory as "--max-memory SIZE", force as "-f --force"
+  input as "INPUT",
+  output as "OUTPUT",
+  max_memory as "--max-memory SIZE",
+  only as "--only PATH",
+  force as "-f --force"
 }
 
 Listing is cli.Cli { input as "ARCHIVE", max_memory as "--max-memory SIZE" }
@@ -155,7 +160,7 @@ fn decompress(options: Decompress) {
     _ = check_output(options.input.path(), options.output.path(), options.force)
   }
 
-  if input.holds_folder() { return decompress_folder(input, options) }
+  if options.only is not none or input.holds_folder() { return decompress_folder(input, options) }
 
   limits = input.limits()
   write_output(options.input.path(), limits, options.output.path(), options.force, write => {
@@ -192,6 +197,7 @@ fn run(command: Command) -> u8 {
       archive.WrongSubject(wrong) => {
         complain(2, "the archive is of a {wrong.found.name}, and not of a {wrong.wanted.name}")
       }
+      BadChoice(problem) => complain(2, problem.message)
       BadOutput(problem) => complain(2, problem.message)
       BadFolder(folder) => {
         for problem in folder.problems { warn(problem) }

@@ -37,17 +37,19 @@ fn is_descriptor(path: Path) -> Bool {
 }
 
 // A file gets all that `fill` writes, or is left as it was. A stream gets all that comes before an
-// archive's damage. `limits` are the permissions of what it's made from.
+// archive's damage. `limits` are the permissions of what it's made from. A file from a folder's
+// archive has `restored` attributes, which take the place of the usual ones.
 fn write_output<E>(
   input: Path?,
   limits: [Permissions],
   output: Path?,
   force: Bool,
   fill: fn(fn([u8]) fails io.Error) fails E | BadArchive | io.Error,
+  restored: Attributes? = none,
 ) {
   // There are two ways to write, and neither starts until the output is checked.
   claim never uses files except [files.read, io.save_or_print, save_with]
-  claim before save_with(saved, replaces, kept_to, _) {
+  claim before save_with(saved, replaces, kept_to, _, _) {
     last check_output(output: saved) returned _ and replaces == force and kept_to == limits
   }
 
@@ -60,7 +62,7 @@ fn write_output<E>(
 
   target = check_output(input, output, force)
   if output is some(path) and target is not :stream and not (force and is_descriptor(path)) {
-    save_with(path, force, limits, fill) catch io.Error { reason: :exists, .. } {
+    save_with(path, force, limits, fill, restored) catch io.Error { reason: :exists, .. } {
       fail BadOutput.exists
     }
 
@@ -89,6 +91,7 @@ fn save_with<E>(
   force: Bool,
   limits: [Permissions],
   fill: fn(fn([u8]) fails io.Error) fails E | io.Error,
+  restored: Attributes?,
 ) {
   claim before Disk.draft(_, _, overwrite, _) { force or overwrite is :nothing }
   claim before Disk.publish(_, _, _) { io.File.sync returned _ }
@@ -99,7 +102,7 @@ fn save_with<E>(
   folder = open_folder_of(path)
 
   // A new file is narrow from the start, since whoever opens it now can read it later.
-  var mode: privacy.Mode? = none
+  var mode: privacy.Mode? = if restored is none { none } else { 0o600 }
   for input in limits {
     mode = privacy.narrowed_mode(Permissions { ..input, mode: mode else 0o666 }, input)
   }
@@ -108,8 +111,17 @@ fn save_with<E>(
   draft = create_draft(folder, path, overwrite, mode)
 
   {
+    if restored is some(attributes) {
+      group = file_details.metadata_of(draft).group
+      ask_for_mode(
+        draft,
+        privacy.narrowed_to_all(Permissions { mode: attributes.mode, group }, limits),
+      )
+    }
+
     if not limits.is_empty() { keep_within(draft, limits) }
     fill(bytes => draft.add(bytes))
+    if restored is some(attributes) { ask_for_time(draft, attributes.modified) }
     draft.sync()
     match Disk.publish(draft.handle, even_if_canceled: false, stays_open: true) {
       :done => {}
@@ -160,11 +172,23 @@ fn keep_within(draft: io.File, limits: [Permissions]) {
   mode = privacy.narrowed_to_all(usual, limits)
   if mode == usual.mode { return }
 
-  // Some disks, such as FAT, refuse a change of mode, and others ignore it.
-  file_details.set_metadata(draft, mode: mode) catch failure {
-    if failure.reason is not :denied | :unsupported { fail failure }
-  }
-
+  ask_for_mode(draft, mode)
   changed = permissions_of(file_details.metadata_of(draft))
   if not limits.all(input => privacy.keeps_readers_out(changed, input)) { fail BadOutput.too_open }
 }
+
+// Some disks, such as FAT, refuse a change of mode, and others ignore it.
+fn ask_for_mode(draft: io.File, mode: privacy.Mode) {
+  file_details.set_metadata(draft, mode: mode) catch failure {
+    if failure.reason is not :denied | :unsupported { fail failure }
+  }
+}
+
+fn ask_for_time(draft: io.File, modified: Int) {
+  file_details.set_metadata(draft, modified: system.FileTime.from_seconds(modified)) catch failure {
+    if failure.reason is not :denied | :unsupported { fail failure }
+    warn_of_time(draft.name)
+  }
+}
+
+fn warn_of_time(name: Str) { warn("\"{name}\": its time couldn't be set") }
