@@ -7,7 +7,7 @@ data BadFolder { problems: List<Text> }
 
 fn compress_folder(path: Path, options: Compress, edit accounts: Report?) -> archive.Sizes {
   output = options.output.path()
-  if output is some(named) {
+  if output is some(named) and not is_descriptor(named) {
     destination = if options.force { file_details.resolve_link(named) } else { named }
     if io.is_within(destination, path) { fail BadOutput.inside }
   }

@@ -85,6 +85,9 @@ fn write_folder(
 
   output = named else fail BadOutput.folder_to_stream
   if io.exists(output) { fail BadOutput.folder_exists }
+
+  // A umask such as 177 would shut this run out of the folders that it makes.
+  _ = ProcessControl.umask(0o077)
   disk = try_disk(output)
   var mode: privacy.Mode = disk.fixed_mode else top.mode
   for limit in limits {

@@ -1,6 +1,8 @@
 import codec
 import shlex
-import server/scenarios { CommandResult, check_all_or_nothing, main_host, run_command }
+import server/scenarios {
+  CommandResult, check_all_or_nothing, main_host, run_command, start_command,
+}
 import ./samples { file_entry, folder_entry, link_entry }
 
 // Describes all that an archive keeps of a folder.
@@ -242,5 +244,20 @@ test "every command refuses an unsafe path, even one that it wasn't asked for" w
     }
 
     expect tree_of(".") == before
+  })
+}
+
+test "a file that its owner can't read doesn't block the run after a kill" with scenarios {
+  locked = Entry { ..file_entry("a", 3), attributes: Attributes { mode: 0, modified: 5 } }
+  packed = forged([locked], "xyz")
+  with_tool(() => {
+    stalled = start_command("decompress - out --only a")
+    stalled.type_bytes(packed[..packed.size - 30])
+    _ = tasks.sleep(1s)
+    stalled.signal(:kill)
+    _ = stalled.wait_for_exit(1m)
+    expect io.list_names(".").any(name => name.starts_with(".out"))
+    expect run_command("decompress - out --only a", input: packed) == CommandResult {}
+    expect details_of("out").mode == 0
   })
 }

@@ -111,17 +111,15 @@ fn save_with<E>(
   draft = create_draft(folder, path, overwrite, mode)
 
   {
-    if restored is some(attributes) {
-      group = file_details.metadata_of(draft).group
-      ask_for_mode(
-        draft,
-        privacy.narrowed_to_all(Permissions { mode: attributes.mode, group }, limits),
-      )
-    }
-
+    // Until it's whole its owner keeps their rights, which the next run needs to clear it away.
+    if restored is some(kept) { restore_mode(draft, kept.mode | 0o600, limits) }
     if not limits.is_empty() { keep_within(draft, limits) }
     fill(bytes => draft.add(bytes))
-    if restored is some(attributes) { ask_for_time(draft, attributes.modified) }
+    if restored is some(kept) {
+      restore_mode(draft, kept.mode, limits)
+      ask_for_time(draft, kept.modified)
+    }
+
     draft.sync()
     match Disk.publish(draft.handle, even_if_canceled: false, stays_open: true) {
       :done => {}
@@ -175,6 +173,11 @@ fn keep_within(draft: io.File, limits: [Permissions]) {
   ask_for_mode(draft, mode)
   changed = permissions_of(file_details.metadata_of(draft))
   if not limits.all(input => privacy.keeps_readers_out(changed, input)) { fail BadOutput.too_open }
+}
+
+fn restore_mode(draft: io.File, mode: privacy.Mode, limits: [Permissions]) {
+  group = file_details.metadata_of(draft).group
+  ask_for_mode(draft, privacy.narrowed_to_all(Permissions { mode, group }, limits))
 }
 
 // Some disks, such as FAT, refuse a change of mode, and others ignore it.
