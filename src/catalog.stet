@@ -19,6 +19,43 @@ pub type Catalog {
   pub readonly contents_size: Size = 0,
   places: Map<List<u8>, Size> = Map(),  // Where each path is in `items`.
 }
+  // Each path has one place, so none is repeated.
+  claim every at, item in @items { @places.get(item.entry.path) == at }
+  claim every path, at in @places { at < @items.size and @items[at].entry.path == path }
+
+  // No path can lead out of the folder, by its spelling or by way of a link.
+  claim every item in @items { stays_inside(item.entry.path) }
+  claim every item in @items {
+    every at, byte in item.entry.path {
+      if byte == '/' { is_folder_in(@items, @places, item.entry.path[..at]) }
+    }
+  }
+
+  // Each file's contents start where the last one's end.
+  claim every at, item in @items { item.start == end_of(@items[..at]) }
+  claim @contents_size == end_of(@items)
+
+// Whether a path has no NUL, and no part that's empty, . or .., which rules out an absolute one.
+spec fn stays_inside(path: [u8]) -> Bool {
+  (every byte in path { byte != 0 }) and every at in 0..=path.size {
+    if at == 0 or path[at - 1] == '/' {
+      not ends_part(path, at)
+        and not (path[at] == '.' and ends_part(path, at + 1))
+        and not (path[at] == '.' and path[at + 1] == '.' and ends_part(path, at + 2))
+    }
+  }
+}
+
+spec fn ends_part(path: [u8], at: Int) -> Bool { not (0 <= at < path.size) or path[at] == '/' }
+
+spec fn is_folder_in(items: [Item], places: Map<List<u8>, Size>, path: [u8]) -> Bool {
+  places.get(path) is some(at) and at < items.size and items[at].entry.kind is :folder
+}
+
+spec fn end_of(items: [Item]) -> Int {
+  last = items.last() else return 0
+  if last.entry.kind is :file(size) { last.start + size } else { last.start }
+}
 
 pub table Flaw | message: Str {
   bad_name     | "its name isn't a file's name"
@@ -40,8 +77,27 @@ pub fn Catalog.find(self, path: [u8]) -> read Item? { @items[try @places.get(pat
 
 // Returns all that's below one of its folders, with paths that are relative to that.
 pub fn Catalog.below(self, folder: [u8]) -> List<Item> {
-  prefix = concat([folder, "/"])
+  // Nothing is left out, and nothing else is added.
+  claim every item in @items {
+    if item.entry.path.starts_with(folder + ['/']) {
+      any part in result { is_moved(part, folder, item) }
+    }
+  }
+
+  claim every part in result {
+    any item in @items { is_moved(part, folder, item) }
+  }
+
+  prefix = folder + ['/']
   @items.filter_map(item => item.without_prefix(prefix))
+}
+
+// Whether `part` is `item` as it's seen from `folder`, with the same contents and attributes.
+spec fn is_moved(part: Item, folder: [u8], item: Item) -> Bool {
+  item.entry.path == folder + ['/'] + part.entry.path
+    and part.entry.kind == item.entry.kind
+    and part.entry.attributes == item.entry.attributes
+    and part.start == item.start
 }
 
 fn Item.without_prefix(self, prefix: [u8]) -> Item? {
@@ -49,6 +105,10 @@ fn Item.without_prefix(self, prefix: [u8]) -> Item? {
 }
 
 pub fn Catalog.add(edit self, take entry: Entry) fails Flaw {
+  claim if succeeds {
+    @items == old @items + [Item { entry: old entry, start: old @contents_size }]
+  }
+
   slash = entry.path.find_last('/')
   check_name(if slash is some(at) { entry.path[at + 1..] } else { entry.path[..] })
   if entry.kind is :link(target) and not is_target(target) { fail :bad_target }

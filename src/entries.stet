@@ -83,3 +83,24 @@ pub fn Entry.decode<E>(
 
   Entry { path, kind, attributes }
 }
+
+// An entry reads back as it was written, and reading stops at its end, whatever comes `next`. This
+// isn't part of the built program.
+pub fn reads_back(entry: Entry, next: [u8]) -> Bool {
+  require if entry.kind is :link(target) { target.size <= max_target_size }
+  claim result
+
+  input = entry.encode() + next
+  var source = Source { rest: input }
+  decoded = Entry.decode(entry.path.size, count => source.read(count)) catch _ { return false }
+  decoded == entry and source.rest == next
+}
+
+type Source { rest: [u8] }
+
+fn Source.read(edit self, count: Size) -> List<u8> fails BadArchive {
+  if count > @rest.size { fail :truncated }
+  piece = copy @rest[..count]
+  @rest = @rest[count..]
+  piece
+}

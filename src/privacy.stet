@@ -40,8 +40,22 @@ pub fn narrowed_to_all(output: Permissions, inputs: [Permissions]) -> Mode {
   claim result & ~output.mode == 0 and result | 0o066 == output.mode | 0o066
 
   var mode: Mode = output.mode
-  for input in inputs { mode = narrowed_mode(Permissions { ..output, mode }, input) }
+  for at, input in inputs {
+    invariant every done in 0..at { is_within(Permissions { ..output, mode }, inputs[done]) }
+
+    wider = Permissions { ..output, mode }
+    mode = narrowed_mode(wider, input)
+    prove every done in 0..at { is_within(Permissions { ..output, mode }, inputs[done]) } by {
+      fewer_rights_stay_within(wider, mode, inputs[done])
+    }
+  }
+
   mode
+}
+
+proof fn fewer_rights_stay_within(wider: Permissions, mode: Mode, input: Permissions) {
+  require is_within(wider, input), mode & ~wider.mode == 0
+  claim is_within(Permissions { ..wider, mode }, input)
 }
 
 // The same, for a folder that's restored from `input`.
