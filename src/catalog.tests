@@ -63,9 +63,9 @@ test "an entry that couldn't be restored safely is refused, by either side" {
   expect decoded(forged_catalog(listed)) fails BadArchive(:damaged)
 }
 
-test "a forged size, kind or mode is refused before anything more is read" {
+test "a forged size, kind, mode or time is refused before anything more is read" {
   var bytes = forged_catalog([link_entry("a", "b")])
-  bytes[each(1, 18, 18 + 2, 18 + 14, 18 + 18, 18 + 22, 18 + 26)] = 8
+  bytes[each(1, 9, 18, 18 + 2, 18 + 10, 18 + 14, 18 + 18, 18 + 22, 18 + 26)] = 8
   expect decoded(bytes) fails BadArchive(:damaged)
 }
 

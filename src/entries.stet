@@ -17,8 +17,10 @@ const fields_size = 27
 
 pub type PermissionBits = Int where 0 <= it <= 0o777
 
-// The time is in seconds since 1970.
-pub data Attributes { mode: PermissionBits, modified: Int }
+// Seconds since 1970. A restore can only set these, which go from late 1684 to early 2255.
+pub type Seconds = Int where -9_000_000_000 < it < 9_000_000_000
+
+pub data Attributes { mode: PermissionBits, modified: Seconds }
 
 pub type Kind = file(size: Size) | folder | link(target: List<u8>)
 
@@ -40,7 +42,8 @@ pub fn Attributes.encode(self) -> List<u8> {
 pub fn Attributes.decode(bytes: [u8]) -> Attributes fails BadArchive {
   if bytes.size != attributes_size { fail :damaged }
   mode = PermissionBits.of(bytes.load_le16(0)) else fail :damaged
-  Attributes { mode, modified: Int.wrap(bytes.load_le64(2)) }
+  modified = Seconds.of(Int.wrap(bytes.load_le64(2))) else fail :damaged
+  Attributes { mode, modified }
 }
 
 pub fn Entry.encode(self) -> List<u8> {

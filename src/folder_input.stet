@@ -48,7 +48,8 @@ type Survey {
 
 fn Survey.of(top: io.Folder, output: unix.Metadata?) -> Survey {
   details = file_details.metadata_of(top)
-  var survey = Survey { catalog: Catalog(attributes_of(details)) }
+  attributes = attributes_of(details) else fail BadFolder { problems: [about(top, "", bad_time)] }
+  var survey = Survey { catalog: Catalog(attributes) }
   survey.limits[limit_of(details)] = ""
 
   var waiting = paths_in(top, "").reversed()
@@ -82,8 +83,12 @@ fn Survey.visit(edit self, top: io.Folder, path: Str, output: unix.Metadata?) ->
   if kind is :file(_) { _ = top.open(path) }
   if kind is not :link(_) { @limits[limit_of(details)] = path }
 
-  entry = Entry { path: system.raw_name_bytes(path), kind, attributes: attributes_of(details) }
-  @catalog.add(entry) catch flaw {
+  attributes = attributes_of(details) else {
+    @problems.push(about(top, path, bad_time))
+    return []
+  }
+
+  @catalog.add(Entry { path: system.raw_name_bytes(path), kind, attributes }) catch flaw {
     @problems.push(about(top, path, flaw.message))
     return []
   }
@@ -98,8 +103,12 @@ fn paths_in(top: io.Folder, path: Str) -> List<Text> {
   names.map(name => prefix + system.decode_file_name(name))
 }
 
-fn attributes_of(details: unix.Metadata) -> Attributes {
-  Attributes { mode: details.mode & 0o777, modified: details.modified.seconds }
+const bad_time = "its time is before 1685 or after 2254, so it couldn't be restored"
+
+// Returns none if the time is out of range. A link's isn't kept.
+fn attributes_of(details: unix.Metadata) -> Attributes? {
+  seconds = if details.kind is :link { 0 } else { details.modified.seconds }
+  Attributes { mode: details.mode & 0o777, modified: try entries.Seconds.of(seconds) }
 }
 
 fn limit_of(details: unix.Metadata) -> Permissions {

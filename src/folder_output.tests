@@ -261,3 +261,26 @@ test "a file that its owner can't read doesn't block the run after a kill" with 
     expect details_of("out").mode == 0
   })
 }
+
+test "a time comes back, or else is refused when it's compressed" with scenarios {
+  (path, sign) = (each("site", "site/a", "site/a.txt"), each(1, -1))
+  with_site(() => {
+    for (seconds, exit_code) in [(9_000_000_000, 2), (8_999_999_999, 0)] {
+      time = system.FileTime.from_seconds(sign * seconds)
+      file_details.set_times(system.any_path(path), time, time)
+      result = run_command("compress site packed -m 256K")
+      expect result.exit_code == exit_code
+      expect result.stderr.starts_with("cmc: \"{path}\": its time") == (exit_code == 2)
+    }
+
+    expect run_command("decompress packed out") == CommandResult {}
+    expect tree_of("out") == tree_of("site")
+  })
+}
+
+test "of two restores to one name, only one succeeds" with scenarios {
+  scenarios.run(main, autostart: false, files: [("top/a/b", "text")], () => {
+    expect run_command("compress top top.cmc -m 256K") == CommandResult {}
+    scenarios.check_concurrent("decompress top.cmc out", "decompress top.cmc out --only a")
+  })
+}
