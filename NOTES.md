@@ -43,6 +43,11 @@
   extended attributes, or a link's time.
 - Only modes and groups count for privacy, and not access lists.
 - A disk with fixed modes is refused only if it would let in a reader whom the input shuts out.
+- Compressing a folder also fails if an entry changes its kind or its target during the run, becomes
+  too private for the archive, or is removed before it's read. A file that's removed after that
+  stays in the archive, and an edit that keeps a file's size isn't noticed.
+- A file that has a hard link inside FOLDER counts as inside it, as an archive.
+- If a disk won't set a restored time, that's named on standard error, and the restore succeeds.
 - FOLDER itself may be a link to a folder, which is followed.
 - A control character, in a listing, is one of U+0000 to U+001F and U+007F to U+009F. A link's target
   is spelled as a path is.
@@ -58,10 +63,11 @@
   the file before cmc starts.
 - Without `--force`, nothing that has the output's name is replaced, even if it appears during the
   run. That includes a link that leads nowhere, and a file that's named as /dev/stdout or /dev/fd/N.
-- Of two runs with the same new output, the later is refused as busy, unless both have `--force`.
+- Of two runs with the same new output, the later is refused as busy, unless both have `--force`
+  and write files. Decompressing takes the name once it has read the header, and a folder's names.
 - Bytes after the end of an archive are refused, so archives can't be joined end to end.
 - If an archive turns out to be damaged, standard output or a pipe has already had the good blocks
   before the damage, and nothing else.
-- A run that's killed outright, or runs out of memory, can leave a hidden temporary file beside the
-  output. So can Ctrl-C, if the tables take over 5 more seconds to set up, as many GB may. The next
-  run with that output removes it.
+- A run that's killed outright, or runs out of memory, can leave a hidden temporary file or folder
+  beside the output. So can Ctrl-C, if it takes over 5 more seconds to set up the tables, as many GB
+  may, or to remove an unfinished folder. The next run with that output removes it.

@@ -1,18 +1,22 @@
 # cmc
-A slow, strong compressor. It predicts each bit with 13 models at once, an integer mixer learns which
-of them to trust, and an arithmetic coder spends fewer bits on the likelier outcomes.
+A slow, strong compressor. It predicts each bit with 13 models at once, an integer mixer learns
+which of them to trust, and an arithmetic coder spends fewer bits on the likelier outcomes.
 
     stet build -o cmc
     ./cmc compress README.md readme.cmc --memory 64M --report
     ./cmc decompress readme.cmc restored.md
     cat README.md | ./cmc compress - - | ./cmc decompress - -
+    ./cmc compress src src.cmc
+    ./cmc list src.cmc
+    ./cmc decompress src.cmc - --only main.stet
 
 | Option | For | Meaning |
 |-|-|-|
 | `-m`, `--memory SIZE` | compress | The size of the tables, from 256K to 64G, and 256M by default. Decompressing takes the same, and finds it in the archive. The program and its buffers take a few MB more. |
 | `-r`, `--report` | compress | Shows each model's contribution, on standard error. |
-| `--max-memory SIZE` | decompress | Refuses an archive that needs more. Use it for a stranger's archive. |
-| `-f`, `--force` | both | Replaces an output that exists. |
+| `--max-memory SIZE` | decompress, list | Refuses an archive that needs more. Use it for a stranger's archive. |
+| `--only PATH` | decompress | Restores just that file or folder, spelled as it's listed. If it starts with a dash, write `--only=PATH`. |
+| `-f`, `--force` | compress, decompress | Replaces a file that exists. A folder never replaces anything. |
 
 It exits with 1 if it refuses an archive, 2 for a problem with the arguments or a file, and 102 if
 the tables can't be allocated.
@@ -25,6 +29,39 @@ Either direction takes 1.5 to 2 seconds for each MB. With the default memory, in
 | A table of readings | 860,000 | 111,464 | 52,863 |
 | Part of an executable | 2,000,000 | 879,104 | 763,072 |
 | Go source code | 35,647,769 | 4,288,408 | 3,030,607 |
+
+## Folders
+`compress FOLDER ARCHIVE` keeps every file, folder and symbolic link below FOLDER, with names byte
+for byte. Files and folders keep their nine permission bits, and their modification times to the
+second. Links are kept as written and never followed, and hard links become separate files. Pipes,
+sockets and devices are skipped, and named on standard error. ARCHIVE can't be inside FOLDER.
+
+The files learn from each other. Go's net/http, with 128 entries and 2,258,388 bytes, takes 315,888,
+where its sorted tar takes 316,770. The report counts the files' bytes, with the names under format.
+
+Anything that's unreadable, or whose size changes during the run, is named and fails it with exit
+code 2. So does anything that couldn't be restored:
+- a name of over 255 bytes, or a link's target of over 4,095;
+- a name that starts with `.partial-tree-`, in any case, as an unfinished restore's does;
+- a time that's 9 billion seconds or more from 1970. All of the years 1685 to 2254 are fine;
+- files that add up to over 2^56 bytes.
+
+A path's length, its depth and the number of entries have no limit. Each entry takes memory beyond
+the tables, which `--max-memory` doesn't count: 200,000 short paths took 90 MB to compress, and
+40 MB to list or restore.
+
+`list ARCHIVE` prints `f SIZE PATH`, `d 0 PATH` or `l 0 PATH -> TARGET` for each entry. Each
+folder's names come in byte order, and its contents directly follow it. Each byte of a control
+character, a backslash or invalid UTF-8 is shown as `\xhh`. It decodes no file's contents, and lists
+about 20,000 entries a second.
+
+`decompress ARCHIVE OUTPUT` makes OUTPUT that folder, whole or not at all, and nothing may have that
+name already. Modes and times come back whatever the umask, as far as the disk can store them, but a
+folder's owner always gets full rights. Links come back wherever they point, so look at a stranger's
+before you follow them.
+
+`--only` has to decode the files before the ones that it gives. It and `list` stop reading once they
+have what they give, so they don't notice damage in later blocks. A full restore refuses any damage.
 
 ## How far back a repeat is found
 A repeat of 1,000 bytes is found up to about a thirtieth of the memory back, which is 8M with the
@@ -41,9 +78,19 @@ the output's group and others keep only the rights that the input gives to both.
 600 has an archive with mode 600, and so has what's restored from that. The temporary file is no
 more open while it holds data. A stream's mode is never changed.
 
+A folder's archive is narrowed in that way by every file and folder in it, and whoever can't enter
+one of those folders gets no rights. What's restored from it starts from its recorded mode, and only
+OUTPUT itself is narrowed. Whoever can't read the archive can't enter OUTPUT, even while it's
+unfinished.
+
+A disk with fixed modes, such as FAT, is refused only if it would let in a reader whom the input
+shuts out. Access lists aren't compared.
+
 ## Older archives
-cmc writes version 2 of its format, where each block records its position in the file. Older builds
-can't read that. Version 1's archives still open, but only a running CRC-32 keeps their blocks in
+cmc writes version 2 of its format for a file, and version 3 for a folder. In both, each block
+records its position. A build from before a version can't read it.
+
+Version 1's archives still open, but only a running CRC-32 keeps their blocks in
 order. So where a file has the same CRC at the ends of two blocks, what lies between them can be
 lost or repeated unnoticed, and two such stretches can be swapped. That's rare by chance, but it's
 so for the bytes FF FF FF FF followed by zeros. To get the full check, decompress the archive and
@@ -85,14 +132,15 @@ saving, by its weighted votes, and is negative if they did more harm than good.
 ## What's proved
 The proofs assume that memory doesn't run out.
 
-- **Every block of a file comes back.** For either version of the format, any memory size and any
+- **Every block of a file comes back.** For any version of the format, any memory size and any
   blocks, stored or coded, with or without a report, the decoder accepts the header and each block
   as they were written, returns the same bytes, and stops reading just where each one ends. That
   covers the predictor, the coder, the checksums and the framing. It stops at the two loops that
-  pass blocks to and from the files.
-- **A block that's out of place is refused.** In a version 2 archive of up to 2^38 blocks, whatever
-  the file holds, the decoder refuses each of the archive's blocks but the one that's due, and that
-  includes the one that ends it. This too stops at the two loops.
+  pass blocks to and from the files. A folder's blocks are covered too, but not how they're divided
+  into its files.
+- **A block that's out of place is refused.** In a version 2 or 3 archive of up to 2^38 blocks,
+  whatever the file holds, the decoder refuses each of the archive's blocks but the one that's due,
+  and that includes the one that ends it. This too stops at the two loops.
 - **Nothing in a file or an archive can make the coding of a block panic or hang,** and that
   includes the models and the mixer. No block grows by more than its header of 20 bytes.
 - **No bit is given zero probability.** The coder leaves room for both bits at every probability
@@ -104,17 +152,34 @@ The proofs assume that memory doesn't run out.
   predictor allocates nothing after that. At 64 bytes a bucket, and with 96K set aside for the
   tables of a fixed size, the plan never adds up to more than the chosen memory. How it divides the
   memory is proved too, for every size, since saved archives depend on that.
-- **Files are changed only by two saves, and only after a check of the output.** One is used only if
+- **A folder's catalog has no path that leads out of it.** That's the list of entries that every
+  command works from, whoever made the archive. No path in it is absolute or repeated, has an empty,
+  `.` or `..` part, or is below anything but one of its folders. Each file's contents start where
+  the last one's end. That a good folder is accepted is only tested.
+- **Each entry of a catalog reads back** with its path, kind, size or target, mode and time. The
+  loop over the entries is only tested.
+- **The entries that `--only` picks for a folder are just the catalog's entries below it,** with the
+  same details, and the same places in the contents. Finding that folder by its spelling, and
+  writing the entries out, are only tested.
+- **Files are changed only by three saves,** and by an empty temporary file that tries the disk.
+  Two saves are for a single file, and come only after a check of the output. One is used only if
   the check found a stream, such as a pipe, or with `--force` for a name such as /dev/fd/3. Without
-  `--force`, the other asks the system to replace nothing. What the checks find, and that a save
-  writes a file whole or not at all, are only tested.
-- **The mode that's worked out for an output lets in nobody whom the input's mode shuts out,** to
-  read or to write, whatever groups they're in. That leaves out the files' owners, and access lists.
-  Finding the input's mode, and giving the result to the output, are only tested.
+  `--force`, the other asks the system to replace nothing. The third is for a folder. It's given
+  the output's name, and is never asked to replace anything. What the checks find, and that a save
+  writes whole or not at all and stays inside its folder, are only tested.
+- **The mode that's worked out for an output lets in nobody whom an input's mode shuts out,** to
+  read or to write, whatever groups they're in. A folder counts as shutting out whoever can't enter
+  it, and a restored folder's mode lets in only those who can read the archive. That leaves out the
+  files' owners, and access lists. Finding the inputs' modes, and giving the result to the output,
+  are only tested.
 
 ## What's only tested, or checked at run time
 - **The loops that read and write blocks,** and their counts of bytes, are tested on generated
   files, and on real files and pipes.
+- **That a folder comes back, and that `list` and `--only` agree with it,** is tested on generated
+  trees. Other tests forge archives with unsafe paths, and change a folder during its run.
+  test/folders.py tries real folders with odd names and links, pins one archive, and compares it
+  with its tar's. slow/large.py tries 200,000 files.
 - **That saved archives stay readable** is tested, since the round trip would still be proved if
   both sides changed together. test/pinned.py pins four archives of up to 3.4 MB of text and binary
   data, at memory sizes from 256K to 1G, in both versions. A smaller one is pinned with and without
@@ -131,9 +196,9 @@ The proofs assume that memory doesn't run out.
   `slow/large.py PROGRAM` measures the peak memory on a large file.
 - **That a failed run leaves the output as it was** is tested with simulated kills, power cuts and
   disk failures.
-- **That an output is no more open than its input** is checked on every run, by asking the system
-  for the temporary file's mode. Tests draw modes, umasks and groups, and look at that file at each
-  file operation. test/private.py tries each way to name the input and the output.
+- **That an output file has no reader whom its input shuts out** is checked on every run, by asking
+  the system for the temporary file's mode. Tests draw modes, umasks and groups, and look at that
+  file at each file operation. test/private.py tries each way to name the input and the output.
 - **That the input is never written to** is tested for each way of naming it, in test/same_file.py.
   That a file which appears during a run is kept is tested at each of the run's file operations.
 - **How well the models and the mixer predict** is tested, against plain versions where they have
@@ -141,5 +206,5 @@ The proofs assume that memory doesn't run out.
 - **The report's figures,** and that asking for it doesn't change the archive, are tested. Some of
   the sums that print it are checked at run time.
 
-src/framing.stet describes the format, src/predictor.stet is where the models meet, and
-src/archive_proof.stet has the round trip.
+src/framing.stet and src/catalog.stet describe the format, src/predictor.stet is where the models
+meet, and src/archive_proof.stet has the round trip.
