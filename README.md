@@ -90,11 +90,11 @@ shuts out. Access lists aren't compared.
 cmc writes version 2 of its format for a file, and version 3 for a folder. In both, each block
 records its position. A build from before a version can't read it.
 
-Version 1's archives still open, but only a running CRC-32 keeps their blocks in
-order. So where a file has the same CRC at the ends of two blocks, what lies between them can be
-lost or repeated unnoticed, and two such stretches can be swapped. That's rare by chance, but it's
-so for the bytes FF FF FF FF followed by zeros. To get the full check, decompress the archive and
-compress it again. An archive's fourth byte is its version.
+Version 1's archives still open, but only a running CRC-32 keeps their blocks in order. So where a
+file has the same CRC at the ends of two blocks, what lies between them can be lost or repeated
+unnoticed, and two such stretches can be swapped. That's rare by chance, but it's so for the bytes
+FF FF FF FF followed by zeros. To get the full check, decompress the archive and compress it again.
+An archive's fourth byte is its version.
 
 ## The report
 This is for *Opticks*.
