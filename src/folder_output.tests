@@ -43,7 +43,8 @@ fn grow_tree(shoots: [Shoot]) {
       }
       :link(target) => {
         top.with_parent(path, (parent, last) => {
-          written = concat(["/./", target.filter(byte => byte != 0)])
+          var written = concat(["/./", target.filter(byte => byte != 0)])
+          written.truncate(4095)  // No disk holds a longer one.
           expect FileControl.any_link_in(written, parent.handle, system.raw_name_bytes(last))
             is :done
         })
