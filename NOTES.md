@@ -1,8 +1,12 @@
 # Notes
 
 ## Open questions
-- **Should a file that appears while its folder is being compressed fail the run?** The names are
-  stored first, so it can't be added. It's named on standard error as skipped, and the run succeeds.
+- **What should `--remove` do with an input that can't all be removed,** such as one that holds a
+  read-only folder? Removing a part of it would break rule 6, so it's refused before any
+  compressing, and no mode is changed to get past that.
+- **May the archive stay if `--remove` fails after saving it?** Saving and removing can't be one
+  step, so rule 6 can't cover a change or a disk failure that comes between them, or during the
+  removal. The archive stays, since it may be the only copy, and the message says so.
 
 ## Rules that must always hold
 1. I get back exactly the file that I compressed, on any machine, with nothing but the archive.
@@ -20,6 +24,10 @@
     out silently.
 11. No archive, whoever made it, can create or change anything outside the output that I named.
 12. What `list` shows, and what `--only` gives, is what a full restore has.
+13. The archive is the same, byte for byte, with or without `--remove`.
+14. `--remove` removes nothing outside INPUT.
+15. With `--remove`, exit code 0 means that the archive is saved and INPUT is gone. Nothing is
+    removed that the saved archive doesn't hold. README.md gives the limit of the check for changes.
 
 ## Other rules
 - A table is full, for a given key, when the key's bucket is. That's 3 entries for a context, and 8
@@ -45,7 +53,11 @@
 - A disk with fixed modes is refused only if it would let in a reader whom the input shuts out.
 - Compressing a folder also fails if an entry changes its kind or its target during the run, becomes
   too private for the archive, or is removed before it's read. A file that's removed after that
-  stays in the archive, and an edit that keeps a file's size isn't noticed.
+  stays in the archive. Without `--remove`, an edit that keeps a file's size isn't noticed, and an
+  entry that appears during the run is named as skipped, and the run succeeds.
+- With `--remove`, a run also fails if INPUT is moved or removed, or if it or an entry is replaced,
+  even by one with the same size and time.
+- `--remove` removes a read-only file, and an empty read-only folder.
 - A file that has a hard link inside FOLDER counts as inside it, as an archive.
 - If a disk won't set a restored time, that's named on standard error, and the restore succeeds.
 - FOLDER itself may be a link to a folder, which is followed.
@@ -58,9 +70,9 @@
 - The temporary file may be more open than the output for an instant, while it's empty, if it
   replaces a more open file or has another group than the input. Whoever opens it in that instant
   can go on reading it.
-- The input is never removed, replaced by its own output or added to. That includes a file that
-  standard input or output is redirected to, but a pipe hides its source, and a shell's `>` empties
-  the file before cmc starts.
+- The input is never replaced by its own output or added to, and only `--remove` removes it. That
+  includes a file that standard input or output is redirected to, but a pipe hides its source, and
+  a shell's `>` empties the file before cmc starts.
 - Without `--force`, nothing that has the output's name is replaced, even if it appears during the
   run. That includes a link that leads nowhere, and a file that's named as /dev/stdout or /dev/fd/N.
 - Of two runs with the same new output, the later is refused as busy, unless both have `--force`
