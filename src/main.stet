@@ -1,5 +1,5 @@
 // The cmc command. This is the only module that touches files.
-part folder_input, folder_output, output
+part folder_input, folder_output, output, removal
 
 import cli
 import error
@@ -19,9 +19,16 @@ import ./listing
 import ./memory { Memory, max_memory }
 import ./privacy { Permissions }
 import ./report { Report }
+import ./stamps { Stamp }
 
-// Files are only changed by these two, whose own claims say when.
-claim never uses files except [files.read, write_output, write_folder]
+// Files are only changed by these, whose own claims say when.
+claim never uses files except [
+  files.read,
+  write_output,
+  write_folder,
+  open_folder_of,
+  Original.remove_file,
+]
 
 // A slow, strong compressor. INPUT and OUTPUT can be - for standard input and output.
 type Command =
@@ -35,6 +42,7 @@ data Compress {
   memory: MemoryOption = MemoryOption { size: 256 << 20 },  // the size of the tables, 256K to 64G
   report: Bool,  // show each model's contribution, on standard error
   force: Bool,  // replace OUTPUT if it exists
+  remove: Bool,  // remove INPUT once the archive is saved
 }
 
 data Decompress {
@@ -59,7 +67,8 @@ Compress is cli.Cli {
   output as "OUTPUT",
   memory as "-m --memory SIZE",
   report as "-r --report",
-  force as "-f --force"
+  force as "-f --force",
+  remove as "--remove"
 }
 
 Decompress is cli.Cli {
@@ -132,22 +141,33 @@ fn permissions_of(details: unix.Metadata) -> Permissions {
 }
 
 fn compress(options: Compress) {
+  original = if options.remove {
+    Original.of(options.input.path(), options.output.path())
+  } else {
+    none
+  }
+
   var accounts: Report? = if options.report { Report() } else { none }
   sizes = if options.input.path() is some(path) and io.stat(path)?.kind is some(:folder) {
     compress_folder(path, options, edit accounts)
   } else {
-    compress_file(options, edit accounts)
+    compress_file(options, original, edit accounts)
   }
 
   if accounts is some(finished) { io.print_error(finished.text(sizes.file, sizes.archive)) }
+  if original is some(compressed) { compressed.remove_file() }
 }
 
-fn compress_file(options: Compress, edit accounts: Report?) -> archive.Sizes {
+fn compress_file(options: Compress, original: Original?, edit accounts: Report?) -> archive.Sizes {
   var input = Input.open(options.input.path()), sizes = archive.Sizes { file: 0, archive: 0 }
   limits = input.limits()
   write_output(options.input.path(), limits, options.output.path(), options.force, write => {
-    sizes = archive.compress(options.memory.size, edit accounts, count => input.read(count), write)
-  })
+    sizes = archive.compress(options.memory.size, edit accounts, count => {
+      block = input.read(count)
+      if original is some(first) and input.file is some(opened) { first.check(opened) }
+      block
+    }, write)
+  }, needs_file: options.remove)
 
   sizes
 }
@@ -199,6 +219,11 @@ fn run(command: Command) -> u8 {
       }
       BadChoice(problem) => complain(2, problem.message)
       BadOutput(problem) => complain(2, problem.message)
+      BadRemoval(problem) => complain(2, problem.message)
+      NotRemoved(left) => {
+        for problem in left.problems { warn(problem) }
+        complain(2, "the archive is saved, but --remove couldn't remove the input")
+      }
       BadFolder(folder) => {
         for problem in folder.problems { warn(problem) }
         2

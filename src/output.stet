@@ -38,7 +38,8 @@ fn is_descriptor(path: Path) -> Bool {
 
 // A file gets all that `fill` writes, or is left as it was. A stream gets all that comes before an
 // archive's damage. `limits` are the permissions of what it's made from. A file from a folder's
-// archive has `restored` attributes, which take the place of the usual ones.
+// archive has `restored` attributes, which take the place of the usual ones. With `needs_file`, a
+// stream is refused.
 fn write_output<E>(
   input: Path?,
   limits: [Permissions],
@@ -46,6 +47,7 @@ fn write_output<E>(
   force: Bool,
   fill: fn(fn([u8]) fails io.Error) fails E | BadArchive | io.Error,
   restored: Attributes? = none,
+  needs_file: Bool = false,
 ) {
   // There are two ways to write, and neither starts until the output is checked.
   claim never uses files except [files.read, io.save_or_print, save_with]
@@ -68,6 +70,8 @@ fn write_output<E>(
 
     return
   }
+
+  if needs_file { fail BadRemoval.output }
 
   var damage: BadArchive? = none
   io.save_or_print(output, write => {

@@ -1,0 +1,69 @@
+// Removes the input once its archive is saved, for --remove.
+part of main
+
+table BadRemoval | message: Str {
+  input          | "--remove needs INPUT to be a regular file or a folder, and not - or a link"
+  unnamed        | "--remove needs INPUT to end in a name, and not in . or .."
+  output         | "--remove needs OUTPUT to be a regular file, and not a stream such as /dev/fd/3"
+}
+
+// The archive is saved, but the input isn't gone.
+data NotRemoved { problems: List<Text> }
+
+// INPUT as it was when the run began, and the folder that it's in.
+type Original { path: Path, parent: system.OpenFile, name: List<u8>, stamp: Stamp }
+
+// Refuses an INPUT or an OUTPUT that --remove doesn't take.
+fn Original.of(input: Path?, output: Path?) -> Original {
+  path = input else fail BadRemoval.input
+  details = file_details.metadata(path, follow: false) else fail io.error(path, :missing)
+  if details.kind is not :file { fail BadRemoval.input }
+  name = path.name() else fail BadRemoval.unnamed
+
+  saved = output else fail BadRemoval.output
+  if is_stream(saved) { fail BadRemoval.output }
+
+  Original { path, parent: open_folder_of(path), name: name.bytes, stamp: Stamp.of(details) }
+}
+
+fn is_stream(output: Path) -> Bool {
+  // A descriptor that isn't open has only its spelling to go by.
+  kind = io.stat(output)?.kind else return output.display().cut_last('/').0 == "/dev/fd"
+  kind is not :file or is_descriptor(output)
+}
+
+// Fails unless what's being read is the original, unchanged and still under its name.
+fn Original.check(self, opened: any file_details.Opened) {
+  if not @stamp.matches(file_details.metadata_of(opened)) { fail io.error(@path, :changed) }
+  @check_name(@name)
+}
+
+fn Original.check_name(self, name: [u8]) {
+  match FileInfo.stat(:below(@parent.id(), name), false) {
+    :ok(details) => if not @stamp.matches(details) { fail io.error(@path, :changed) }
+    :failed(reason) => fail io.error(@path, reason)
+  }
+}
+
+fn Original.remove_file(self) {
+  {
+    @check_name(@name)
+    if FileControl.remove_in(@parent, @name) is :failed(reason) { fail io.error(@path, reason) }
+  } catch failure {
+    fail NotRemoved { problems: ["{failure}"] }
+  }
+
+  @finish()
+}
+
+// It's gone by now, so the run has succeeded, whatever the disk says.
+fn Original.finish(self) {
+  @sync_parent() catch failure { warn("{failure}, so a power cut could bring it back") }
+}
+
+// Some folders can't be synced, such as one that this user can't list.
+fn Original.sync_parent(self) {
+  if Disk.sync(@parent, true) is :failed(reason) and reason is not :unsupported | :invalid {
+    fail io.error(@path, reason)
+  }
+}

@@ -1,0 +1,129 @@
+import sim
+import server/scenarios { CommandResult, main_host, read_file, run_command, write_file }
+
+const saved_but_kept = "cmc: the archive is saved, but --remove couldn't remove the input\n"
+
+test "a file is removed, and comes back from the same archive as without --remove" with scenarios {
+  note = "The key is under the third pot.\n".repeat(2)
+  with_tool(() => {
+    write_file("note.txt", note)
+    file_details.make_hard_link("note.txt", "hard")
+    expect run_command("compress note.txt plain.cmc -m 1M") == CommandResult {}
+    expect run_command("compress note.txt note.cmc -m 1M --remove") == CommandResult {}
+    expect not io.exists("note.txt") and read_file("hard") == note
+    expect bytes_of("note.cmc") == bytes_of("plain.cmc")
+    expect run_command("decompress note.cmc note.txt") == CommandResult {}
+    expect read_file("note.txt") == note
+  })
+}
+
+test "--remove works with the other options" with scenarios {
+  with_tool(() => {
+    write_file("old", "replace me")
+    reported = run_command("compress poem new -m 256K -r")
+    expect run_command("compress poem old -m 256K -r -f --remove") == reported
+    expect not io.exists("poem") and bytes_of("old") == bytes_of("poem.cmc")
+  })
+}
+
+test "a refused run with --remove changes nothing" with scenarios {
+  (operands, message) = each(
+    ("- out", BadRemoval.input.message),
+    ("link out", BadRemoval.input.message),
+    ("pipe out", BadRemoval.input.message),
+    ("/dev/null out", BadRemoval.input.message),
+    ("poem -", BadRemoval.output.message),
+    ("poem pipe", BadRemoval.output.message),
+    ("poem /dev/null --force", BadRemoval.output.message),
+    ("poem poem.cmc", BadOutput.exists.message),
+    ("poem link --force", BadOutput.is_input.message),
+    ("absent out", "\"absent\": no such file or folder"),
+  )
+  with_tool(() => {
+    file_details.make_symlink("poem", "link")
+    file_details.make_pipe("pipe", 0o600)
+    names = io.list_names(".")
+    expect run_command("compress {operands} -m 1M --remove", input: poem) == refused(2, message)
+    expect io.list_names(".") == names and read_file("poem") == poem
+  })
+}
+
+expect BadRemoval.all.all(refusal => refusal.message.contains("--remove"))
+
+test "only compress takes --remove" with scenarios {
+  command = each("decompress site.cmc out", "list site.cmc")
+  with_site(() => {
+    result = run_command("{command} --remove")
+    expect result.exit_code == 2 and result.stderr.contains("--remove") and io.exists("site.cmc")
+  })
+}
+
+// What another program may do to a file that holds "one".
+type Edit = append | rewrite | lookalike
+
+fn make_edit(how: Edit, path: Path) {
+  before = file_details.metadata(path, follow: false) else panic("it's missing")
+  var modified = copy before.modified
+  match how {
+    :append => io.open_to_write(path).write_at(3, "two")
+    :rewrite => {
+      io.open_to_write(path).write_at(0, "two")
+      modified.subsecond_nanos ^= 1
+    }
+    :lookalike => io.save(path, "two")
+  }
+
+  // So that each edit differs in just one way: the size, the time or the identity.
+  file_details.set_times(path, modified, before.accessed)
+}
+
+test "a file that's edited before its last check is kept, and fails the run" with scenarios {
+  how = each(Edit.all)
+  with_tool(() => {
+    var operation = 0, missed = 0, early = 0
+    loop {
+      operation += 1
+      write_file("file", "one")
+      write_file("out", "old")
+      (result, was_edited) = sim.pause_at_file_operation(
+        operation,
+        1m,
+        () => run_command("compress file out -m 256K -f --remove"),
+        _ => {
+          is_there = io.exists("file")
+          if is_there { make_edit(how, "file") }
+          is_there
+        },
+      )
+      if was_edited != true { break }
+
+      changed = refused(2, "{io.error("file", :changed)}")
+      if result == CommandResult {} {
+        expect not io.exists("file")
+        if not run_command("decompress out -").stdout.ends_with("two") { missed += 1 }
+      } else if read_file("out") == "old" {
+        early += 1
+        expect result == changed and bytes_of("file").ends_with("two")
+      } else {
+        expect result == CommandResult { ..changed, stderr: changed.stderr + saved_but_kept }
+        expect bytes_of("file").ends_with("two")
+      }
+    }
+
+    // The one that's missed comes between the last check and the removal itself.
+    expect missed == 1 and early > 0
+  })
+}
+
+test "an output that turns into a device after the first check is still refused" with scenarios {
+  operation = each(1..=12)
+  with_tool(() => {
+    (result, _) = sim.pause_at_file_operation(
+      operation,
+      1m,
+      () => run_command("compress poem out -m 256K --remove"),
+      _ => file_details.make_symlink("/dev/null", "out"),
+    )
+    expect result.exit_code == 2 and read_file("poem") == poem
+  })
+}
