@@ -5,7 +5,12 @@ part of main
 // These are all reported, so that one run finds everything that's in the way.
 data BadFolder { problems: List<Text> }
 
-fn compress_folder(path: Path, options: Compress, edit accounts: Report?) -> archive.Sizes {
+fn compress_folder(
+  path: Path,
+  options: Compress,
+  original: Original?,
+  edit accounts: Report?,
+) -> archive.Sizes {
   output = options.output.path()
   if output is some(named) and not is_descriptor(named) {
     destination = if options.force { file_details.resolve_link(named) } else { named }
@@ -14,8 +19,8 @@ fn compress_folder(path: Path, options: Compress, edit accounts: Report?) -> arc
 
   // It may also be in there by a hard link, or by the shell's `>`.
   old_output = file_details.metadata(output else "/dev/stdout", follow: true)
-  top = io.Folder.open_to_read(path)
-  survey = Survey.of(top, old_output)
+  top = if options.remove { io.Folder.open_to_edit(path) } else { io.Folder.open_to_read(path) }
+  survey = Survey.of(top, old_output, options.remove)
   for message in survey.skipped { warn(message) }
 
   var contents = Contents {}, sizes = archive.Sizes { file: 0, archive: 0 }
@@ -27,29 +32,36 @@ fn compress_folder(path: Path, options: Compress, edit accounts: Report?) -> arc
         block = contents.read(top, survey, count)
 
         // This comes before the archive's end, so that a failed run's stream doesn't have one.
-        if block.is_empty() { survey.compare(top, Survey.of(top, old_output)) }
+        if block.is_empty() {
+          survey.compare(top, Survey.of(top, old_output, options.remove))
+          if original is some(first) { first.check(top) }
+        }
+
         block
       },
       write,
       catalog: survey.catalog.encode(),
     )
-  })
+  }, needs_file: options.remove)
 
+  if original is some(first) { first.remove_folder(top, survey) }
   sizes
 }
 
 // What's in a folder.
 type Survey {
   catalog: Catalog,
+  removes: Bool,
+  stamps: Map<Text, Stamp> = Map(),        // For --remove, each entry's, in the catalog's order.
   limits: Map<Permissions, Text> = Map(),  // What the archive is narrowed by, and a path for each.
   skipped: Set<Text> = Set(),              // A message for each pipe, socket and device.
   problems: List<Text> = [],
 }
 
-fn Survey.of(top: io.Folder, output: unix.Metadata?) -> Survey {
+fn Survey.of(top: io.Folder, output: unix.Metadata?, removes: Bool) -> Survey {
   details = file_details.metadata_of(top)
   attributes = attributes_of(details) else fail BadFolder { problems: [about(top, "", bad_time)] }
-  var survey = Survey { catalog: Catalog(attributes) }
+  var survey = Survey { catalog: Catalog(attributes), removes }
   survey.limits[limit_of(details)] = ""
 
   var waiting = paths_in(top, "").reversed()
@@ -71,6 +83,10 @@ fn Survey.visit(edit self, top: io.Folder, path: Str, output: unix.Metadata?) ->
     :file => :file(details.size)
     :folder => :folder
     :link => :link(file_details.link_target_in(top, path))
+    _ if @removes => {
+      @problems.push(about(top, path, "it isn't a file, a folder or a link, and {skips_nothing}"))
+      return []
+    }
     else => {
       @skipped.add(about(top, path, "skipped, since it isn't a file, a folder or a link"))
       return []
@@ -93,6 +109,7 @@ fn Survey.visit(edit self, top: io.Folder, path: Str, output: unix.Metadata?) ->
     return []
   }
 
+  if @removes { @stamps[path] = Stamp.of(details) }
   if details.kind is :folder { paths_in(top, path) } else { [] }
 }
 
@@ -103,6 +120,7 @@ fn paths_in(top: io.Folder, path: Str) -> List<Text> {
   names.map(name => prefix + system.decode_file_name(name))
 }
 
+const skips_nothing = "--remove skips nothing"
 const bad_time = "its time is before 1685 or after 2254, so it couldn't be restored"
 
 // Returns none if the time is out of range. A link's isn't kept.
@@ -124,8 +142,19 @@ fn Survey.covers(self, limit: Permissions) -> Bool {
 }
 
 // Fails if an entry has another size, kind or target in the later survey, or is too private for the
-// archive now. Names each one that's new.
+// archive now. Names each one that's new. With --remove, that fails too, as does a new stamp.
 fn Survey.compare(self, top: io.Folder, later: Survey) {
+  var problems = List<Text>()
+  for path, stamp in later.stamps {
+    if @stamps.get(path) is some(earlier) {
+      if stamp != earlier { problems.push("{top.error(path, :changed)}") }
+    } else {
+      problems.push(about(top, path, "it appeared during the run, and {skips_nothing}"))
+    }
+  }
+
+  if not problems.is_empty() { fail BadFolder { problems } }
+
   for limit, path in later.limits {
     if not @covers(limit) { fail top.error(path, :changed) }
   }
@@ -151,8 +180,13 @@ fn Contents.read(edit self, top: io.Folder, survey: Survey, count: Size) -> List
   while bytes.size < count and survey.catalog.items.get(@item) is some(item) {
     stop_if_canceled(top.name)
     if item.entry.kind is :file(size) {
-      file = @file.take() else top.open(system.decode_file_name(item.entry.path))
-      if not survey.covers(limit_of(file_details.metadata_of(file))) { fail file.error(:changed) }
+      path = system.decode_file_name(item.entry.path)
+      file = @file.take() else top.open(path)
+      details = file_details.metadata_of(file)
+      if not survey.covers(limit_of(details)) { fail file.error(:changed) }
+      if survey.stamps.get(path) is some(stamp) and not stamp.matches(details) {
+        fail file.error(:changed)
+      }
 
       wanted = min(count - bytes.size, size - @offset)
       bytes.append(file.read_exact(@offset, wanted) else fail file.error(:changed))

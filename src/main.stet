@@ -27,7 +27,9 @@ claim never uses files except [
   write_output,
   write_folder,
   open_folder_of,
+  io.Folder.open_to_edit,
   Original.remove_file,
+  Original.remove_folder,
 ]
 
 // A slow, strong compressor. INPUT and OUTPUT can be - for standard input and output.
@@ -149,13 +151,12 @@ fn compress(options: Compress) {
 
   var accounts: Report? = if options.report { Report() } else { none }
   sizes = if options.input.path() is some(path) and io.stat(path)?.kind is some(:folder) {
-    compress_folder(path, options, edit accounts)
+    compress_folder(path, options, original, edit accounts)
   } else {
     compress_file(options, original, edit accounts)
   }
 
   if accounts is some(finished) { io.print_error(finished.text(sizes.file, sizes.archive)) }
-  if original is some(compressed) { compressed.remove_file() }
 }
 
 fn compress_file(options: Compress, original: Original?, edit accounts: Report?) -> archive.Sizes {
@@ -169,6 +170,7 @@ fn compress_file(options: Compress, original: Original?, edit accounts: Report?)
     }, write)
   }, needs_file: options.remove)
 
+  if original is some(first) { first.remove_file() }
   sizes
 }
 

@@ -17,7 +17,7 @@ type Original { path: Path, parent: system.OpenFile, name: List<u8>, stamp: Stam
 fn Original.of(input: Path?, output: Path?) -> Original {
   path = input else fail BadRemoval.input
   details = file_details.metadata(path, follow: false) else fail io.error(path, :missing)
-  if details.kind is not :file { fail BadRemoval.input }
+  if details.kind is not :file | :folder { fail BadRemoval.input }
   name = path.name() else fail BadRemoval.unnamed
 
   saved = output else fail BadRemoval.output
@@ -39,21 +39,58 @@ fn Original.check(self, opened: any file_details.Opened) {
 }
 
 fn Original.check_name(self, name: [u8]) {
-  match FileInfo.stat(:below(@parent.id(), name), false) {
-    :ok(details) => if not @stamp.matches(details) { fail io.error(@path, :changed) }
-    :failed(reason) => fail io.error(@path, reason)
-  }
+  details = details_in(@parent, name) catch reason { fail io.error(@path, reason) }
+  if not @stamp.matches(details) { fail io.error(@path, :changed) }
 }
 
 fn Original.remove_file(self) {
-  {
-    @check_name(@name)
-    if FileControl.remove_in(@parent, @name) is :failed(reason) { fail io.error(@path, reason) }
-  } catch failure {
-    fail NotRemoved { problems: ["{failure}"] }
+  remove_unchanged(@parent, @name, @stamp) catch reason {
+    fail NotRemoved { problems: ["{io.error(@path, reason)}"] }
   }
 
   @finish()
+}
+
+// Removes only what the survey found, and so what the archive holds.
+fn Original.remove_folder(self, top: io.Folder, survey: Survey) {
+  {
+    survey.compare(top, Survey.of(top, none, removes: true))
+    @check_name(@name)
+    for path in survey.stamps.keys().reversed() { remove_entry(top, path, survey.stamps[path]) }
+    remove_unchanged(@parent, @name, @stamp) catch reason { fail io.error(@path, reason) }
+  } catch failure {
+    fail NotRemoved {
+      problems: match failure {
+        BadFolder(folder) => folder.problems
+        BadOutput(problem) => [problem.message]
+        io.Error(problem) => ["{problem}"]
+      },
+    }
+  }
+
+  @finish()
+}
+
+// A folder is only removed if it's empty, so whatever has appeared in it stays.
+fn remove_entry(top: io.Folder, path: Str, stamp: Stamp) {
+  top.with_parent(path, (folder, name) => {
+    remove_unchanged(folder.handle, system.raw_name_bytes(name), stamp)
+  }) catch failure {
+    if failure.reason is not :missing { fail failure }
+  }
+}
+
+// The system can't look and remove in one step, so these two calls are as close as they can be.
+fn remove_unchanged(folder: system.OpenFile, name: [u8], stamp: Stamp) fails system.FsError {
+  if not stamp.matches(details_in(folder, name)) { fail :changed }
+  if FileControl.remove_in(folder, name) is :failed(reason) { fail reason }
+}
+
+fn details_in(folder: system.OpenFile, name: [u8]) -> unix.Metadata fails system.FsError {
+  match FileInfo.stat(:below(folder.id(), name), false) {
+    :ok(details) => details
+    :failed(reason) => fail reason
+  }
 }
 
 // It's gone by now, so the run has succeeded, whatever the disk says.

@@ -32,6 +32,7 @@ test "a refused run with --remove changes nothing" with scenarios {
     ("link out", BadRemoval.input.message),
     ("pipe out", BadRemoval.input.message),
     ("/dev/null out", BadRemoval.input.message),
+    (". ../out", BadRemoval.unnamed.message),
     ("poem -", BadRemoval.output.message),
     ("poem pipe", BadRemoval.output.message),
     ("poem /dev/null --force", BadRemoval.output.message),
@@ -125,5 +126,84 @@ test "an output that turns into a device after the first check is still refused"
       _ => file_details.make_symlink("/dev/null", "out"),
     )
     expect result.exit_code == 2 and read_file("poem") == poem
+  })
+}
+
+test "a folder is removed and comes back, and so does one inside it" with scenarios {
+  with_tool(() => {
+    write_file("logs/.index", "2\n")
+    write_file("logs/2026/may.log", "started\nstopped\n")
+    write_file("logs/2026/empty", "")
+    write_file("logs.cmc", "an older archive\n")
+    expect run_command("compress logs plain.cmc -m 1M") == CommandResult {}
+    expect run_command("compress logs logs.cmc -m 1M --remove --force") == CommandResult {}
+    expect not io.exists("logs") and bytes_of("logs.cmc") == bytes_of("plain.cmc")
+    expect run_command("decompress logs.cmc logs") == CommandResult {}
+    expect run_command("compress logs/2026 year.cmc -m 1M --remove") == CommandResult {}
+    expect io.list_names("logs") == [".index"]
+    expect run_command("decompress year.cmc logs/2026") == CommandResult {}
+    expect read_file("logs/2026/may.log") == "started\nstopped\n"
+  })
+}
+
+test "a pipe in the folder is named, and fails a run with --remove" with scenarios {
+  with_site(() => {
+    file_details.make_pipe("site/a/pipe", 0o600)
+    expect run_command("compress site out -m 256K --remove") == refused(
+      2,
+      "\"site/a/pipe\": it isn't a file, a folder or a link, and --remove skips nothing",
+    )
+    expect not io.exists("out") and io.exists("site/back\\slash")
+  })
+}
+
+// Whether any file below the working folder has these bytes.
+fn is_on_disk(text: Str) -> Bool {
+  main_host().edit_disk(disk => disk.files.any((_, bytes) => bytes.contains(text)))
+}
+
+test "whenever a folder's file is edited or added, that's archived or kept" with scenarios {
+  how: Edit? = each(none, Edit.append, Edit.rewrite, Edit.lookalike)
+  with_tool(() => {
+    var operation = 0, missed = 0, early = 0
+    loop {
+      operation += 1
+      for name in io.list_names(".") { io.remove_tree("./{name}") }
+      write_file("top/a/file", "one")
+      write_file("top/z", "")
+      write_file("out", "old")
+      (result, was_edited) = sim.pause_at_file_operation(
+        operation,
+        1m,
+        () => run_command("compress top out -m 256K -f --remove"),
+        _ => {
+          if not io.exists("top/a/file") { return false }
+          if how is some(kind) {
+            make_edit(kind, "top/a/file")
+          } else {
+            write_file("top/a/new", "two")
+          }
+
+          true
+        },
+      )
+      if was_edited != true { break }
+
+      if result == CommandResult {} {
+        expect io.list_names(".") == ["out"] and run_command("decompress out top").exit_code == 0
+        if not is_on_disk("two") { missed += 1 }
+        continue
+      }
+
+      expect result.exit_code == 2 and result.stderr.contains("top/a") and is_on_disk("two")
+      if read_file("out") == "old" {
+        early += 1
+        expect io.exists("top/z") and result.stderr.lines().size == 1
+      } else {
+        expect result.stderr.ends_with(saved_but_kept)
+      }
+    }
+
+    expect missed == (if how is none { 0 } else { 1 }) and early > 0
   })
 }

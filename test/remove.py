@@ -2,6 +2,7 @@
 """Tries $PROGRAM's --remove on real files."""
 import ctypes
 import os
+import socket
 import subprocess
 from pathlib import Path
 
@@ -48,7 +49,8 @@ def streams_and_links_are_refused():
         for rest in ["", "3>> other >&3"]:
             for force in ["", "--force"]:
                 refuses(f"file {output} {force} 3>&1 {rest}")
-    refuses("file /dev/fd/99")
+    for line in ["file /dev/fd/99", "in -", "in/. out", "alias/. out", "in/../in/.. ../out"]:
+        refuses(line)
     assert Path("file").read_text() == "one" and Path("other").read_text() == "two"
 
 
@@ -65,11 +67,44 @@ def a_file_goes_from_wherever_it_may():
     os.chmod("drop", 0o700)
 
 
+def a_folder_goes_and_nothing_outside_it():
+    os.makedirs("outside/inner")
+    Path("outside/file").write_text("kept")
+    for spelling in ["in", "in/", "$PWD/in", "in/../in"]:
+        os.makedirs("in/a/shut")
+        os.chmod("in/a/shut", 0o500)
+        for name in [b"\xff", b"a\nb", b".git", b"n" * 255]:
+            Path("in", os.fsdecode(name)).write_bytes(name)
+        for number, target in enumerate(["..", "../outside", "../outside/file", "absent", "a"]):
+            os.symlink(target, f"in/link{number}")
+        os.link("outside/file", "in/hard")
+        os.link("outside/file", "in/a/hard")
+        deep = os.open("in", os.O_RDONLY)
+        for _ in range(17):
+            os.mkdir("d" * 255, dir_fd=deep)
+            deep = os.open("d" * 255, os.O_RDONLY, dir_fd=deep)
+
+        plain = cmc("compress in - -m 1M").stdout
+        removes(f"{spelling} packed --force")
+        assert Path("packed").read_bytes() == plain and sorted(os.listdir()) == ["outside", "packed"]
+        assert sorted(os.listdir("outside")) == ["file", "inner"]
+        assert Path("outside/file").read_text() == "kept"
+
+
+def special_files_fail_the_run():
+    os.mkfifo("in/pipe")
+    socket.socket(socket.AF_UNIX).bind("in/socket")
+    errors = refuses("in packed")
+    assert b"in/pipe" in errors and b"in/socket" in errors
+
+
 os.umask(0o022)
 TOP = os.getcwd()
 for number, case in enumerate([
     streams_and_links_are_refused,
     a_file_goes_from_wherever_it_may,
+    a_folder_goes_and_nothing_outside_it,
+    special_files_fail_the_run,
 ]):
     os.makedirs(f"{TOP}/{number}/in")
     os.chdir(f"{TOP}/{number}")
