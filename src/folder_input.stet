@@ -109,7 +109,18 @@ fn Survey.visit(edit self, top: io.Folder, path: Str, output: unix.Metadata?) ->
     return []
   }
 
-  if @removes { @stamps[path] = Stamp.of(details) }
+  if @removes {
+    @stamps[path] = Stamp.of(details)
+    obstacle = top.with_parent(path, (folder, name) => {
+      obstacle_to_removing(folder.handle, system.raw_name_bytes(name), details)
+    })
+
+    if obstacle is some(why) {
+      @problems.push(about(top, path, why))
+      return []
+    }
+  }
+
   if details.kind is :folder { paths_in(top, path) } else { [] }
 }
 

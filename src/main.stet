@@ -27,6 +27,7 @@ claim never uses files except [
   write_output,
   write_folder,
   open_folder_of,
+  obstacle_to_removing,
   io.Folder.open_to_edit,
   Original.remove_file,
   Original.remove_folder,

@@ -50,7 +50,7 @@ fn write_output<E>(
   needs_file: Bool = false,
 ) {
   // There are two ways to write, and neither starts until the output is checked.
-  claim never uses files except [files.read, io.save_or_print, save_with]
+  claim never uses files except [files.read, io.save_or_print, save_with, obstacle_to_removing]
   claim before save_with(saved, replaces, kept_to, _, _) {
     last check_output(output: saved) returned _ and replaces == force and kept_to == limits
   }

@@ -23,7 +23,15 @@ fn Original.of(input: Path?, output: Path?) -> Original {
   saved = output else fail BadRemoval.output
   if is_stream(saved) { fail BadRemoval.output }
 
-  Original { path, parent: open_folder_of(path), name: name.bytes, stamp: Stamp.of(details) }
+  original = Original {
+    path,
+    parent: open_folder_of(path),
+    name: name.bytes,
+    stamp: Stamp.of(details),
+  }
+
+  original.check_no_obstacle(details)
+  original
 }
 
 fn is_stream(output: Path) -> Bool {
@@ -32,10 +40,75 @@ fn is_stream(output: Path) -> Bool {
   kind is not :file or is_descriptor(output)
 }
 
-// Fails unless what's being read is the original, unchanged and still under its name.
+// A removal that stops halfway can't be undone, so this looks for whatever would stop it.
+fn obstacle_to_removing(folder: system.OpenFile, name: [u8], details: unix.Metadata) -> Text? {
+  // It only asks. The one call that could remove anything is for folders, and is never given one.
+  claim never uses files except [
+    files.read,
+    Disk.open,
+    FileControl.check_write_access_in,
+    FileControl.remove_folder_in,
+  ]
+  claim before FileControl.remove_folder_in(_, _) { details.kind is not :folder }
+
+  check_removable(folder, name, details) catch failure {
+    return match failure {
+      system.FsError(:cross_device) => "--remove can't remove it: it's a mount point"
+      system.FsError(reason) => "--remove can't remove it: {reason}"
+      io.Error(problem) => "--remove can't remove it: {problem.reason}"
+    }
+  }
+
+  none
+}
+
+const sticky_bit = 0o1000
+
+fn check_removable(folder: system.OpenFile, name: [u8], details: unix.Metadata) {
+  if FileControl.check_write_access_in(folder, name, false) is :failed(reason) { fail reason }
+
+  around = file_details.metadata_of(folder)
+  if around.mode & sticky_bit != 0 and not [0, around.user, details.user].has(Process.user()) {
+    fail system.FsError.denied
+  }
+
+  // What's mounted there is outside INPUT, even if it's from the same disk.
+  if details.kind is not :link and is_mounted_in(folder, name) { fail system.FsError.cross_device }
+  if details.kind is :folder {
+    if details.device != around.device { fail system.FsError.cross_device }
+    return
+  }
+
+  // This call only removes folders. But Linux first tests all that a removal needs, so it tells of
+  // a file that's immutable or append-only.
+  if FileControl.remove_folder_in(folder, name) is :failed(reason) and reason is not :not_folder {
+    fail reason
+  }
+}
+
+// It's false if the system doesn't say.
+fn is_mounted_in(folder: system.OpenFile, name: [u8]) -> Bool fails system.FsError {
+  entry = match Disk.open(:below(folder.id(), name), :read, :default) {
+    :ok(handle) => handle
+    :failed(reason) => fail reason
+  }
+
+  FileInfo.id_of(folder) is :ok(outer)
+    and FileInfo.id_of(entry) is :ok(inner)
+    and outer.mount != inner.mount
+}
+
+// Fails unless what's being read is the original, unchanged, under its name and removable.
 fn Original.check(self, opened: any file_details.Opened) {
-  if not @stamp.matches(file_details.metadata_of(opened)) { fail io.error(@path, :changed) }
+  details = file_details.metadata_of(opened)
+  if not @stamp.matches(details) { fail io.error(@path, :changed) }
   @check_name(@name)
+  @check_no_obstacle(details)
+}
+
+fn Original.check_no_obstacle(self, details: unix.Metadata) {
+  why = obstacle_to_removing(@parent, @name, details) else return
+  fail BadFolder { problems: ["\"{@path.display()}\": {why}"] }
 }
 
 fn Original.check_name(self, name: [u8]) {

@@ -207,3 +207,75 @@ test "whenever a folder's file is edited or added, that's archived or kept" with
     expect missed == (if how is none { 0 } else { 1 }) and early > 0
   })
 }
+
+fn all_paths() -> List<Text> { io.walk(".", _ => true).map(entry => entry.name) }
+
+// Expects a refusal that names `path`, before anything has changed.
+fn expect_obstacle(input: Str, path: Str, why: Str) {
+  (paths, archived) = (all_paths(), bytes_of("site.cmc"))
+  expect run_command("compress {input} site.cmc -m 256K --force --remove")
+    == refused(2, "\"{path}\": --remove can't remove it: {why}")
+  expect all_paths() == paths and bytes_of("site.cmc") == archived
+}
+
+test "--remove is refused for what's in a read-only folder" with scenarios {
+  input = each("site", "site/a/deep", "site/a/deep/empty")
+  with_site(() => {
+    file_details.chmod("site/a/deep", 0o555)
+    expect_obstacle(input, "site/a/deep/empty", "access is denied")
+  })
+}
+
+test "--remove is refused for a mount point" with scenarios {
+  input = each("site", "site/a")
+  with_site(() => {
+    main_host().edit_disk(disk => {
+      disk.folders["site/a"] = true
+      disk.mount("site/a")
+    })
+
+    expect_obstacle(input, "site/a", "it's a mount point")
+  })
+}
+
+// A scenario's commands always run as root, so this one asks directly.
+test "in a sticky folder, only root and the two owners may remove an entry"
+    with Fs, Disk, FileInfo, FileControl = system.FakeDisk.new(), Process = unix.FakeProcess.new() {
+  Process.own_user = each(0, 5, 6, 7)
+  io.make_folders("shared/entry")
+  file_details.chmod("shared", 0o1777)
+  file_details.chown("shared", 5, none)
+  file_details.chown("shared/entry", 6, none)
+  folder = io.Folder.open_to_edit("shared")
+  details = file_details.metadata_in(folder, "entry") else panic("it's missing")
+  obstacle = obstacle_to_removing(folder.handle, "entry", details)
+  expect (obstacle is not none) == (Process.own_user == 7)
+}
+
+test "an obstacle that comes during the run fails it before the archive is saved" with scenarios {
+  input = each("site", "site/a/z.txt")
+  with_site(() => {
+    var operation = 0
+    loop {
+      operation += 1
+      io.remove("out")
+      write_file("site/a/z.txt", "one")
+      (result, is_shut) = sim.pause_at_file_operation(
+        operation,
+        1m,
+        () => run_command("compress {input} out -m 256K --remove"),
+        _ => {
+          is_due = io.list_names(".").any(name => name.starts_with(".out"))
+          if is_due { file_details.chmod("site/a", 0o555) }
+          is_due
+        },
+      )
+      expect is_shut is not none
+      if is_shut == false { continue }
+
+      expect result.exit_code == 2 and result.stderr.contains("--remove can't remove it")
+      expect not io.exists("out") and read_file("site/a/z.txt") == "one"
+      break
+    }
+  })
+}

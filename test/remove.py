@@ -2,6 +2,7 @@
 """Tries $PROGRAM's --remove on real files."""
 import ctypes
 import os
+import shutil
 import socket
 import subprocess
 from pathlib import Path
@@ -98,6 +99,26 @@ def special_files_fail_the_run():
     assert b"in/pipe" in errors and b"in/socket" in errors
 
 
+def what_cannot_be_removed_is_refused():
+    os.makedirs("in/shut/inner")
+    for name in ["in/a", "in/shut/file", "in/z", "packed"]:
+        Path(name).write_text("one")
+    os.chmod("in/shut", 0o500)
+    for source, named in [("in", b"file"), ("in/shut/file", b"file"), ("in/shut/inner", b"inner")]:
+        assert b"in/shut/" + named in refuses(f"{source} packed --force")
+    os.chmod("in/shut", 0o700)
+
+    # Only root can set these flags, and only on some disks.
+    for flag in "ia" if shutil.which("chattr") else "":
+        if subprocess.run(["chattr", f"+{flag}", "in/z"], capture_output=True).returncode == 0:
+            try:
+                for source in ["in", "in/z"]:
+                    assert b"in/z" in refuses(f"{source} packed --force")
+            finally:
+                subprocess.run(["chattr", f"-{flag}", "in/z"], check=True)
+    assert Path("packed").read_text() == "one"
+
+
 os.umask(0o022)
 TOP = os.getcwd()
 for number, case in enumerate([
@@ -105,6 +126,7 @@ for number, case in enumerate([
     a_file_goes_from_wherever_it_may,
     a_folder_goes_and_nothing_outside_it,
     special_files_fail_the_run,
+    what_cannot_be_removed_is_refused,
 ]):
     os.makedirs(f"{TOP}/{number}/in")
     os.chdir(f"{TOP}/{number}")
