@@ -57,6 +57,7 @@
   entry that appears during the run is named as skipped, and the run succeeds.
 - With `--remove`, a run also fails if INPUT is moved or removed, or if it or an entry is replaced,
   even by one with the same size and time.
+- `--remove` refuses an INPUT that ends in `.` or `..`.
 - `--remove` removes a read-only file, and an empty read-only folder.
 - A file that has a hard link inside FOLDER counts as inside it, as an archive.
 - If a disk won't set a restored time, that's named on standard error, and the restore succeeds.
@@ -83,3 +84,5 @@
 - A run that's killed outright, or runs out of memory, can leave a hidden temporary file or folder
   beside the output. So can Ctrl-C, if it takes over 5 more seconds to set up the tables, as many GB
   may, or to remove an unfinished folder. The next run with that output removes it.
+- Once `--remove` has begun removing, it ignores Ctrl-C, SIGTERM and SIGHUP.
+- If the disk fails to sync a finished removal, that's named on standard error, and the run succeeds.

@@ -44,7 +44,7 @@ fn compress_folder(
     )
   }, needs_file: options.remove)
 
-  if original is some(first) { first.remove_folder(top, survey) }
+  if original is some(first) { first.remove(Tree { top: take top, survey }) }
   sizes
 }
 

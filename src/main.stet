@@ -29,8 +29,7 @@ claim never uses files except [
   open_folder_of,
   obstacle_to_removing,
   io.Folder.open_to_edit,
-  Original.remove_file,
-  Original.remove_folder,
+  Original.remove,
 ]
 
 // A slow, strong compressor. INPUT and OUTPUT can be - for standard input and output.
@@ -123,6 +122,8 @@ fn Input.holds_folder(edit self) -> Bool {
   header.version.subject is :folder
 }
 
+const stop_signals: List<unix.SignalKind> = [:int, :term, :hup]
+
 // This is where a long run notices a signal.
 fn stop_if_canceled(name: Str) {
   if not tasks.yield_now() { fail io.Error { path: name, reason: :canceled } }
@@ -171,7 +172,7 @@ fn compress_file(options: Compress, original: Original?, edit accounts: Report?)
     }, write)
   }, needs_file: options.remove)
 
-  if original is some(first) { first.remove_file() }
+  if original is some(first) { first.remove(none) }
   sizes
 }
 
@@ -243,7 +244,7 @@ fn main() -> u8 {
   command = cli.read<Command>("cmc") catch e { return cli.report(e) }
 
   // A run can take minutes, so Ctrl-C is common, and shouldn't leave a half-written file behind.
-  (exit_code, received) = sockets.until_signal([:int, :term, :hup], 5s, () => run(command))
+  (exit_code, received) = sockets.until_signal(stop_signals, 5s, () => run(command))
   if received is some(signal) { Signals.exit_with_signal(signal) }
   exit_code
 }

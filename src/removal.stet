@@ -116,32 +116,68 @@ fn Original.check_name(self, name: [u8]) {
   if not @stamp.matches(details) { fail io.error(@path, :changed) }
 }
 
-fn Original.remove_file(self) {
-  remove_unchanged(@parent, @name, @stamp) catch reason {
-    fail NotRemoved { problems: ["{io.error(@path, reason)}"] }
-  }
+// A folder, and all that its archive holds.
+type Tree { top: io.Folder, survey: Survey }
 
-  @finish()
-}
+// `tree` is none for a file.
+fn Original.remove(self, tree: Tree?) {
+  // A removal that has begun can't be undone, so a signal doesn't stop it.
+  sockets.ignore_signals(stop_signals, () => {
+    var name = copy @name, is_whole = true
+    {
+      stop_if_canceled(@path.display())
+      @check_name(name)
+      name = @set_aside()
+      @check_name(name)
+      @sync_parent()
+      if tree is some(Tree { top, survey }) {
+        survey.compare(top, Survey.of(top, none, removes: true))
+        for path in survey.stamps.keys().reversed() {
+          remove_entry(top, path, survey.stamps[path])
+          is_whole = false
+        }
+      }
 
-// Removes only what the survey found, and so what the archive holds.
-fn Original.remove_folder(self, top: io.Folder, survey: Survey) {
-  {
-    survey.compare(top, Survey.of(top, none, removes: true))
-    @check_name(@name)
-    for path in survey.stamps.keys().reversed() { remove_entry(top, path, survey.stamps[path]) }
-    remove_unchanged(@parent, @name, @stamp) catch reason { fail io.error(@path, reason) }
-  } catch failure {
-    fail NotRemoved {
-      problems: match failure {
+      remove_unchanged(@parent, name, @stamp) catch reason { fail io.error(@path, reason) }
+    } catch failure {
+      var problems: List<Text> = match failure {
         BadFolder(folder) => folder.problems
         BadOutput(problem) => [problem.message]
         io.Error(problem) => ["{problem}"]
-      },
-    }
-  }
+      }
 
-  @finish()
+      if not (is_whole and @put_back(name)) {
+        problems.push("what's left of the input is named \"{system.decode_file_name(name)}\"")
+      }
+
+      fail NotRemoved { problems }
+    }
+
+    // It's gone by now, so the run has succeeded, whatever the disk says.
+    @sync_parent() catch failure {
+      warn("{failure}, so a power cut could undo some of its removal")
+    }
+  })
+}
+
+// Hides the input in one step that can be undone. So half of a folder isn't left under its name,
+// where a second run would compress it over the whole archive. Returns the name that it has now,
+// which is its own if it can't be moved.
+//
+// This is the name of an unfinished restore, since package.stet allows only such names beside an
+// argument.
+fn Original.set_aside(self) -> List<u8> {
+  aside = concat([".partial-tree-of-", @name])
+  if aside.size > entries.max_name_size { return @name }
+  match FileControl.rename_new_in(@parent, @name, @parent, aside) {
+    :done => aside
+    :failed(:exists | :full | :cross_device | :unsupported | :invalid) => @name
+    :failed(reason) => fail io.error(@path, reason)
+  }
+}
+
+fn Original.put_back(self, name: [u8]) -> Bool {
+  name == @name or FileControl.rename_new_in(@parent, name, @parent, @name) is :done
 }
 
 // A folder is only removed if it's empty, so whatever has appeared in it stays.
@@ -164,11 +200,6 @@ fn details_in(folder: system.OpenFile, name: [u8]) -> unix.Metadata fails system
     :ok(details) => details
     :failed(reason) => fail reason
   }
-}
-
-// It's gone by now, so the run has succeeded, whatever the disk says.
-fn Original.finish(self) {
-  @sync_parent() catch failure { warn("{failure}, so a power cut could bring it back") }
 }
 
 // Some folders can't be synced, such as one that this user can't list.

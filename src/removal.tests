@@ -78,6 +78,13 @@ fn make_edit(how: Edit, path: Path) {
   file_details.set_times(path, modified, before.accessed)
 }
 
+// Where a program that has it open would still reach it.
+fn current_path(path: Str) -> Path? {
+  name =
+    try [copy path, ".partial-tree-of-{path}"].first_where(name => io.exists(system.any_path(name)))
+  system.any_path(name)
+}
+
 test "a file that's edited before its last check is kept, and fails the run" with scenarios {
   how = each(Edit.all)
   with_tool(() => {
@@ -91,9 +98,8 @@ test "a file that's edited before its last check is kept, and fails the run" wit
         1m,
         () => run_command("compress file out -m 256K -f --remove"),
         _ => {
-          is_there = io.exists("file")
-          if is_there { make_edit(how, "file") }
-          is_there
+          make_edit(how, current_path("file") else return false)
+          true
         },
       )
       if was_edited != true { break }
@@ -177,11 +183,11 @@ test "whenever a folder's file is edited or added, that's archived or kept" with
         1m,
         () => run_command("compress top out -m 256K -f --remove"),
         _ => {
-          if not io.exists("top/a/file") { return false }
+          path = current_path("top/a/file") else return false
           if how is some(kind) {
-            make_edit(kind, "top/a/file")
+            make_edit(kind, path)
           } else {
-            write_file("top/a/new", "two")
+            write_file("{path.display()}2", "two")
           }
 
           true
@@ -200,7 +206,9 @@ test "whenever a folder's file is edited or added, that's archived or kept" with
         early += 1
         expect io.exists("top/z") and result.stderr.lines().size == 1
       } else {
-        expect result.stderr.ends_with(saved_but_kept)
+        // It's either back under its name and whole, or the message says where the rest is.
+        expect result.stderr.ends_with(saved_but_kept) and io.exists("top") == io.exists("top/z")
+        expect io.exists("top") != result.stderr.contains("is named \".partial-tree-of-top\"")
       }
     }
 
@@ -276,6 +284,54 @@ test "an obstacle that comes during the run fails it before the archive is saved
       expect result.exit_code == 2 and result.stderr.contains("--remove can't remove it")
       expect not io.exists("out") and read_file("site/a/z.txt") == "one"
       break
+    }
+  })
+}
+
+// Runs a test's commands on a machine that has the folder top, and top.cmc.
+fn with_top(scene: fn()) {
+  scenarios.run(main, autostart: false, files: [("top/a/file", "one"), ("top/z", "two")], () => {
+    expect run_command("compress top top.cmc -m 256K") == CommandResult {}
+    expect run_command("compress top/z z.cmc -m 256K") == CommandResult {}
+    scene()
+  })
+}
+
+fn is_whole(input: Str) -> Bool {
+  read_file("top/z") == "two" and (input == "top/z" or read_file("top/a/file") == "one")
+}
+
+test "whatever fails, even twice, the input is whole, or it's gone and its archive is whole"
+    with scenarios {
+  (input, archived) = each(("top", "top.cmc"), ("top/z", "z.cmc"))
+  with_top(() => {
+    for _ in 0..2 {
+      result = simulate(() => run_command("compress {input} out -m 256K -f --remove"))
+      is_gone = not io.exists(system.any_path(input))
+      expect if is_gone { bytes_of("out") == bytes_of(archived) } else { is_whole(input) }
+      expect is_gone or result.exit_code != 0
+    }
+  })
+}
+
+test "of two runs that remove one input, one succeeds, and no archive holds less" with scenarios {
+  (input, archived) = each(("top", "top.cmc"), ("top/z", "z.cmc"))
+  with_top(() => {
+    command = "compress {input} out -m 256K -f --remove"
+    var operation = 0
+    loop {
+      operation += 1
+      (first, later) = sim.pause_at_file_operation(
+        operation,
+        1m,
+        () => run_command(command),
+        _ => run_command(command),
+      )
+      second = later else break
+      expect [first.exit_code, second.exit_code].sorted() == [0, 2]
+      expect bytes_of("out") == bytes_of(archived)
+      expect run_command("decompress out {input}") == CommandResult {} and is_whole(input)
+      expect io.list_names(".").all(name => not name.starts_with("."))
     }
   })
 }

@@ -3,8 +3,10 @@
 import ctypes
 import os
 import shutil
+import signal
 import socket
 import subprocess
+import time
 from pathlib import Path
 
 PR_CAPBSET_DROP, CAP_DAC_OVERRIDE, CAP_DAC_READ_SEARCH = 24, 1, 2
@@ -55,7 +57,7 @@ def streams_and_links_are_refused():
     assert Path("file").read_text() == "one" and Path("other").read_text() == "two"
 
 
-def a_file_goes_from_wherever_it_may():
+def an_input_goes_from_wherever_it_may():
     os.mkdir("drop", 0o300)
     os.symlink("in", "alias")
     os.symlink("in/packed", "out")
@@ -65,7 +67,10 @@ def a_file_goes_from_wherever_it_may():
         removes(f"{name} out --force")
         assert not os.path.lexists(name) and cmc("decompress in/packed -").stdout == b"one"
         os.remove("in/packed")
+    os.makedirs("drop/folder/inner")
+    removes("drop/folder drop/packed")
     os.chmod("drop", 0o700)
+    assert os.listdir("drop") == ["packed"]
 
 
 def a_folder_goes_and_nothing_outside_it():
@@ -119,14 +124,46 @@ def what_cannot_be_removed_is_refused():
     assert Path("packed").read_text() == "one"
 
 
+def a_folder_that_cannot_be_set_aside_goes_too():
+    os.makedirs(".partial-tree-of-in/theirs")
+    for name in ["in", "n" * 238, "n" * 239, "n" * 255]:
+        os.makedirs(f"{name}/inner")
+        removes(f"{name} packed --force")
+        assert sorted(os.listdir()) == [".partial-tree-of-in", "packed"]
+    assert os.listdir(".partial-tree-of-in") == ["theirs"]
+
+
+def a_stopped_removal_leaves_no_half_of_a_folder():
+    for stop, code in [(signal.SIGTERM, 0), (signal.SIGINT, 0), (signal.SIGKILL, -signal.SIGKILL)]:
+        os.makedirs("in", exist_ok=True)
+        for number in range(2000):
+            Path("in", str(number)).touch()
+        command = [os.environ["PROGRAM"], "compress", "in", "packed", "-f", "-m", "1M", "--remove"]
+        with subprocess.Popen(command) as child:
+            while os.path.exists("in") and child.poll() is None:
+                time.sleep(0.001)
+            child.send_signal(signal.SIGSTOP)
+            is_midway = os.path.exists(".partial-tree-of-in")
+            child.send_signal(stop)
+            child.send_signal(signal.SIGCONT)
+        assert not is_midway or child.returncode == code, (stop, child.returncode)
+        assert child.returncode != 0 or os.listdir() == ["packed"]
+
+        cmc("compress in packed -f -m 1M --remove", code=2)
+        cmc("decompress packed in")
+        assert len(os.listdir("in")) == 2000
+
+
 os.umask(0o022)
 TOP = os.getcwd()
 for number, case in enumerate([
     streams_and_links_are_refused,
-    a_file_goes_from_wherever_it_may,
+    an_input_goes_from_wherever_it_may,
     a_folder_goes_and_nothing_outside_it,
     special_files_fail_the_run,
     what_cannot_be_removed_is_refused,
+    a_folder_that_cannot_be_set_aside_goes_too,
+    a_stopped_removal_leaves_no_half_of_a_folder,
 ]):
     os.makedirs(f"{TOP}/{number}/in")
     os.chdir(f"{TOP}/{number}")
