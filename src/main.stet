@@ -32,6 +32,9 @@ claim never uses files except [
   Original.remove,
 ]
 
+// The input isn't touched until the archive is in a file, and that's been synced under its name.
+claim before Original.remove(_, _) { save_with returned _ }
+
 // A slow, strong compressor. INPUT and OUTPUT can be - for standard input and output.
 type Command =
   | compress(Compress)      // compress a file or a folder
@@ -145,6 +148,9 @@ fn permissions_of(details: unix.Metadata) -> Permissions {
 }
 
 fn compress(options: Compress) {
+  claim if not options.remove { Original.remove never called }
+  claim if succeeds and options.remove { Original.remove returned _ }
+
   original = if options.remove {
     Original.of(options.input.path(), options.output.path())
   } else {

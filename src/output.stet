@@ -55,6 +55,8 @@ fn write_output<E>(
     last check_output(output: saved) returned _ and replaces == force and kept_to == limits
   }
 
+  claim if succeeds and needs_file { save_with returned _ }
+
   // This one takes no notice of the limits, so it's not for a file that has to be created or
   // replaced.
   claim before io.save_or_print(saved, _) {
@@ -99,6 +101,7 @@ fn save_with<E>(
 ) {
   claim before Disk.draft(_, _, overwrite, _) { force or overwrite is :nothing }
   claim before Disk.publish(_, _, _) { io.File.sync returned _ }
+  claim if succeeds { Disk.publish returned :done and io.sync_parent returned _ }
 
   path = if force { file_details.resolve_link(output) } else { output }
   if path.name() is none or path.display().ends_with("/") { fail io.error(path, :invalid) }

@@ -121,6 +121,14 @@ type Tree { top: io.Folder, survey: Survey }
 
 // `tree` is none for a file.
 fn Original.remove(self, tree: Tree?) {
+  claim never uses files except [
+    files.read,
+    obstacle_to_removing,
+    remove_unchanged,
+    FileControl.rename_new_in,
+    Disk.sync,
+  ]
+
   // A removal that has begun can't be undone, so a signal doesn't stop it.
   sockets.ignore_signals(stop_signals, () => {
     var name = copy @name, is_whole = true
@@ -191,6 +199,10 @@ fn remove_entry(top: io.Folder, path: Str, stamp: Stamp) {
 
 // The system can't look and remove in one step, so these two calls are as close as they can be.
 fn remove_unchanged(folder: system.OpenFile, name: [u8], stamp: Stamp) fails system.FsError {
+  claim before FileControl.remove_in(_, removed) {
+    last details_in(name: removed) returned details and stamp.matches(details)
+  }
+
   if not stamp.matches(details_in(folder, name)) { fail :changed }
   if FileControl.remove_in(folder, name) is :failed(reason) { fail reason }
 }

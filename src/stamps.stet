@@ -15,3 +15,13 @@ pub fn Stamp.of(details: unix.Metadata) -> Stamp {
 }
 
 pub fn Stamp.matches(self, now: unix.Metadata) -> Bool { self == Stamp.of(now) }
+
+// Nothing passes for the original but the same file, with the same size and time.
+claim every first: unix.Metadata, now: unix.Metadata {
+  if Stamp.of(first).matches(now) {
+    now.kind == first.kind
+      and now.device == first.device
+      and now.inode == first.inode
+      and (now.kind is :folder or (now.size == first.size and now.modified == first.modified))
+  }
+}
