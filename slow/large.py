@@ -1,7 +1,8 @@
 #!/usr/bin/env python3
 """Round-trips 24 MB through the built program, and checks its peak memory. It takes a few minutes.
 
-It does that for a file and for a folder, and then tries a folder of 200,000 files.
+It does that for a file and for a folder, and then tries a folder of 200,000 files. It ends
+by removing each with --remove.
 
 usage: slow/large.py PROGRAM
 """
@@ -58,3 +59,9 @@ with tempfile.TemporaryDirectory() as folder:
         run(8, "list", archive, entries=entries)
         run(8, "decompress", archive, f"{tree}.back", entries=entries)
         subprocess.run(["diff", "-r", tree, f"{tree}.back"], check=True)
+
+    for path, entries in [(restored, 0), (f"{folder}/many", 200_100)]:
+        run(8, "compress", path, f"{path}.cmc", "--remove", "--memory=8M", entries=entries)
+        assert not os.path.lexists(path)
+    assert filecmp.cmp(archive, f"{folder}/many.cmc", shallow=False)
+    assert not [name for name in os.listdir(folder) if name.startswith(".")]
