@@ -6,7 +6,8 @@
   compressing, and no mode is changed to get past that.
 - **May the archive stay if `--remove` fails after saving it?** Saving and removing can't be one
   step, so rule 6 can't cover a change or a disk failure that comes between them, or during the
-  removal. The archive stays, since it may be the only copy, and the message says so.
+  removal. The archive stays, since it may be the only copy, and the message says so. With
+  `--force`, it has replaced the old one by then.
 
 ## Rules that must always hold
 1. I get back exactly the file that I compressed, on any machine, with nothing but the archive.
@@ -57,15 +58,16 @@
   entry that appears during the run is named as skipped, and the run succeeds.
 - With `--remove`, a run also fails if INPUT is moved or removed, or if it or an entry is replaced,
   even by one with the same size and time.
-- `--remove` refuses an INPUT that ends in `.` or `..`.
+- With `--remove`, an OUTPUT that leads out of INPUT by a link in it is saved where that leads, and
+  the link is removed with the rest.
 - `--remove` removes a read-only file, and an empty read-only folder.
 - A file that has a hard link inside FOLDER counts as inside it, as an archive.
 - If a disk won't set a restored time, that's named on standard error, and the restore succeeds.
 - FOLDER itself may be a link to a folder, which is followed.
-- A control character, in a listing, is one of U+0000 to U+001F and U+007F to U+009F. A link's target
-  is spelled as a path is.
-- An archive whose entries aren't in the listing's order, or that lacks an entry's folder, is refused
-  like one with a repeated path.
+- A control character, in a listing, is one of U+0000 to U+001F and U+007F to U+009F. A link's
+  target is spelled as a path is.
+- An archive whose entries aren't in the listing's order, or that lacks an entry's folder, is
+  refused like one with a repeated path.
 - A file that the shell opened for the output, as with `>` or /dev/fd/3, keeps its mode, as a stream
   does.
 - The temporary file may be more open than the output for an instant, while it's empty, if it
@@ -85,4 +87,5 @@
   beside the output. So can Ctrl-C, if it takes over 5 more seconds to set up the tables, as many GB
   may, or to remove an unfinished folder. The next run with that output removes it.
 - Once `--remove` has begun removing, it ignores Ctrl-C, SIGTERM and SIGHUP.
-- If the disk fails to sync a finished removal, that's named on standard error, and the run succeeds.
+- If the disk fails to sync a finished removal, that's named on standard error, and the run
+  succeeds.

@@ -17,6 +17,7 @@ which of them to trust, and an arithmetic coder spends fewer bits on the likelie
 | `--max-memory SIZE` | decompress, list | Refuses an archive that needs more. Use it for a stranger's archive. |
 | `--only PATH` | decompress | Restores just that file or folder, spelled as it's listed. If it starts with a dash, write `--only=PATH`. |
 | `-f`, `--force` | compress, decompress | Replaces a file that exists. A folder never replaces anything. |
+| `--remove` | compress | Removes the input once its archive is saved. |
 
 It exits with 1 if it refuses an archive, 2 for a problem with the arguments or a file, and 102 if
 the tables can't be allocated.
@@ -34,7 +35,8 @@ Either direction takes 1.5 to 2 seconds for each MB. With the default memory, in
 `compress FOLDER ARCHIVE` keeps every file, folder and symbolic link below FOLDER, with names byte
 for byte. Files and folders keep their nine permission bits, and their modification times to the
 second. Links are kept as written and never followed, and hard links become separate files. Pipes,
-sockets and devices are skipped, and named on standard error. ARCHIVE can't be inside FOLDER.
+sockets and devices are skipped, and named on standard error, except with `--remove`. ARCHIVE can't
+be inside FOLDER.
 
 The files learn from each other. Go's net/http, with 128 entries and 2,258,388 bytes, takes 315,888,
 where its sorted tar takes 316,770. The report counts the files' bytes, with the names under format.
@@ -62,6 +64,47 @@ before you follow them.
 
 `--only` has to decode the files before the ones that it gives. It and `list` stop reading once they
 have what they give, so they don't notice damage in later blocks. A full restore refuses any damage.
+
+## Removing the original
+`compress INPUT OUTPUT --remove` saves the same archive, and then removes INPUT: a file, or a folder
+with everything in it. Exit code 0 means that the archive is saved and INPUT is gone. Links below a
+folder are removed and never followed, and a file's hard links outside INPUT stay.
+
+These are refused with exit code 2, before any compressing:
+- an INPUT that's `-`, a symbolic link, or anything else but a regular file or a folder;
+- an OUTPUT that's `-`, a pipe, a device or a name such as /dev/fd/3;
+- a pipe, socket or device in the folder;
+- an INPUT that couldn't all be removed: one that ends in `.` or `..`, or that is or holds a mount
+  point, an immutable or append-only file, something in a read-only folder, or someone else's entry
+  in their sticky folder. A folder that has one of those two flags and holds no file may only be
+  found out during the removal.
+
+An entry that appears during the run, or a file that's replaced or whose size or modification time
+changes, is named and fails it with exit code 2. That's checked before the archive is saved, again
+before anything is removed, and for each entry just before it goes.
+
+**The limit of that check.** It doesn't compare contents, so these are lost:
+- an edit that keeps both the size and the time. That's so of one that puts the time back, one in
+  the same tick of the disk's clock as the edit before it (a few milliseconds, or 2 seconds on FAT),
+  and some writes through a memory mapping;
+- a write that comes after the file's last check, as from a program that still has it open. So stop
+  whatever writes to INPUT first.
+
+A change of mode or owner isn't noticed either, unless it's too private for the archive, and nor is
+an entry that comes and goes between two checks.
+
+**If the run fails,** INPUT and OUTPUT are as they were, unless the archive had been saved by then.
+In that case it stays. INPUT is renamed to `.partial-tree-of-NAME` for its removal, and gets its
+name back if that fails before anything is gone. A failure after that, a kill or a power cut can
+leave the rest under the hidden name, for you to look at and delete.
+
+An INPUT that can't be renamed is removed where it is. That's so if its name is over 238 bytes, if
+the hidden name is taken, or if the disk won't do it. Then a part of a folder can be left under its
+own name, so don't compress that over the archive with `--force`.
+
+The archive and its name are synced before the removal begins. But a folder that you can't list
+can't be synced, nor can any on some disks, so there a power cut soon after the run could undo the
+archive's name. `--remove` took 148 MB for 200,000 short paths.
 
 ## How far back a repeat is found
 A repeat of 1,000 bytes is found up to about a thirtieth of the memory back, which is 8M with the
@@ -161,12 +204,18 @@ The proofs assume that memory doesn't run out.
 - **The entries that `--only` picks for a folder are just the catalog's entries below it,** with the
   same details, and the same places in the contents. Finding that folder by its spelling, and
   writing the entries out, are only tested.
-- **Files are changed only by three saves,** and by an empty temporary file that tries the disk.
-  Two saves are for a single file, and come only after a check of the output. One is used only if
-  the check found a stream, such as a pipe, or with `--force` for a name such as /dev/fd/3. Without
-  `--force`, the other asks the system to replace nothing. The third is for a folder. It's given
-  the output's name, and is never asked to replace anything. What the checks find, and that a save
-  writes whole or not at all and stays inside its folder, are only tested.
+- **Files are changed only by three saves and `--remove`,** and by an empty temporary file that
+  tries the disk. Two saves are for a single file, and come only after a check of the output. One is
+  used only if the check found a stream, such as a pipe, or with `--force` for a name such as
+  /dev/fd/3. Without `--force`, the other asks the system to replace nothing. The third is for a
+  folder. It's given the output's name, and is never asked to replace anything. What the checks
+  find, and that a save writes whole or not at all and stays inside its folder, are only tested.
+- **The input is removed only with `--remove`, and only once the archive is saved:** after a save
+  to a file has synced it, named it, and asked for that name to be synced. With `--remove`,
+  compressing succeeds only if the removal did. Each name is removed only after a look at it that
+  finds the recorded kind and identity, and for a file or a link its size and time. Recording
+  those, and choosing the names, are only tested. So is the early check for obstacles, which asks
+  the system to remove each file or link as a folder, and expects a refusal.
 - **The mode that's worked out for an output lets in nobody whom an input's mode shuts out,** to
   read or to write, whatever groups they're in. A folder counts as shutting out whoever can't enter
   it, and a restored folder's mode lets in only those who can read the archive. That leaves out the
@@ -199,6 +248,10 @@ The proofs assume that memory doesn't run out.
 - **That an output file has no reader whom its input shuts out** is checked on every run, by asking
   the system for the temporary file's mode. Tests draw modes, umasks and groups, and look at that
   file at each file operation. test/private.py tries each way to name the input and the output.
+- **That `--remove` gives the same archive, and removes nothing outside INPUT,** is tested on real
+  files and links, in test/remove.py. Other tests edit the input, start a second run, and simulate
+  kills, power cuts and disk failures, at its file operations. Mount points and sticky folders are
+  only tried on a fake disk, and a mount from the same disk isn't tried.
 - **That the input is never written to** is tested for each way of naming it, in test/same_file.py.
   That a file which appears during a run is kept is tested at each of the run's file operations.
 - **How well the models and the mixer predict** is tested, against plain versions where they have

@@ -92,7 +92,8 @@ def a_folder_goes_and_nothing_outside_it():
 
         plain = cmc("compress in - -m 1M").stdout
         removes(f"{spelling} packed --force")
-        assert Path("packed").read_bytes() == plain and sorted(os.listdir()) == ["outside", "packed"]
+        assert Path("packed").read_bytes() == plain
+        assert sorted(os.listdir()) == ["outside", "packed"]
         assert sorted(os.listdir("outside")) == ["file", "inner"]
         assert Path("outside/file").read_text() == "kept"
 
