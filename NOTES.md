@@ -63,7 +63,7 @@
 - `--remove` removes a read-only file, and an empty read-only folder.
 - A file that has a hard link inside FOLDER counts as inside it, as an archive.
 - If a disk won't set a restored time, that's named on standard error, and the restore succeeds.
-- FOLDER itself may be a link to a folder, which is followed.
+- Without `--remove`, FOLDER itself may be a link to a folder, which is followed.
 - A control character, in a listing, is one of U+0000 to U+001F and U+007F to U+009F. A link's
   target is spelled as a path is.
 - An archive whose entries aren't in the listing's order, or that lacks an entry's folder, is
