@@ -144,6 +144,8 @@ def a_stopped_removal_leaves_no_half_of_a_folder():
             while os.path.exists("in") and child.poll() is None:
                 time.sleep(0.001)
             child.send_signal(signal.SIGSTOP)
+            if child.returncode is None:
+                os.waitid(os.P_PID, child.pid, os.WSTOPPED | os.WEXITED | os.WNOWAIT)
             is_midway = os.path.exists(".partial-tree-of-in")
             child.send_signal(stop)
             child.send_signal(signal.SIGCONT)
