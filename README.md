@@ -173,17 +173,17 @@ saving, by its weighted votes, and is negative if they did more harm than good.
   back by storing a block that would have grown.
 
 ## What's proved
-The proofs assume that memory doesn't run out.
+The proofs assume that memory doesn't run out. A file is compressed in blocks of up to 256K, and the
+proofs about blocks leave out the loops that read and write them, which are only tested.
 
 - **Every block of a file comes back.** For any version of the format, any memory size and any
   blocks, stored or coded, with or without a report, the decoder accepts the header and each block
   as they were written, returns the same bytes, and stops reading just where each one ends. That
-  covers the predictor, the coder, the checksums and the framing. It stops at the two loops that
-  pass blocks to and from the files. A folder's blocks are covered too, but not how they're divided
-  into its files.
+  covers the predictor, the coder, the checksums and the framing. A folder's blocks are covered too,
+  but not how they're divided into its files.
 - **A block that's out of place is refused.** In a version 2 or 3 archive of up to 2^38 blocks,
   whatever the file holds, the decoder refuses each of the archive's blocks but the one that's due,
-  and that includes the one that ends it. This too stops at the two loops.
+  and that includes the one that ends it.
 - **Nothing in a file or an archive can make the coding of a block panic or hang,** and that
   includes the models and the mixer. No block grows by more than its header of 20 bytes.
 - **No bit is given zero probability.** The coder leaves room for both bits at every probability
@@ -204,23 +204,24 @@ The proofs assume that memory doesn't run out.
 - **The entries that `--only` picks for a folder are just the catalog's entries below it,** with the
   same details, and the same places in the contents. Finding that folder by its spelling, and
   writing the entries out, are only tested.
-- **Files are changed only by three saves and `--remove`,** and by an empty temporary file that
-  tries the disk. Two saves are for a single file, and come only after a check of the output. One is
-  used only if the check found a stream, such as a pipe, or with `--force` for a name such as
-  /dev/fd/3. Without `--force`, the other asks the system to replace nothing. The third is for a
-  folder. It's given the output's name, and is never asked to replace anything. What the checks
-  find, and that a save writes whole or not at all and stays inside its folder, are only tested.
-- **The input is removed only with `--remove`, and only once the archive is saved:** after a save
-  to a file has synced it, named it, and asked for that name to be synced. With `--remove`,
-  compressing succeeds only if the removal did. Each name is removed only after a look at it that
-  finds the recorded kind and identity, and for a file or a link its size and time. Recording
-  those, and choosing the names, are only tested. So is the early check for obstacles, which asks
-  the system to remove each file or link as a folder, and expects a refusal.
+- **cmc changes files only by saving an output, or by `--remove`.** That leaves out what it prints,
+  which goes wherever the shell sends it. A file is saved only after a check of the output. Without
+  `--force`, that save asks the system to replace nothing, unless the check found a stream, such as
+  a pipe. A folder's save never asks to replace anything. What the check finds, and that a save goes
+  to OUTPUT, stays inside it, and writes whole or not at all, are only tested.
+- **`compress` removes its input only with `--remove`, and only after a save.** By then it has
+  synced a file, given it its name, and asked for that name to be synced. That this file holds the
+  whole input, and that exit code 0 means INPUT is gone, are only tested.
+- **`--remove` looks at each entry before it removes it,** and goes on only if the entry has the
+  recorded kind, disk and inode number, and for a file or a link the recorded size and time. That
+  doesn't prove that it's the same file, since a disk can give a deleted file's number to a new one:
+  see REVIEWS.md. Recording those details, choosing what to remove, and that the early check for
+  obstacles removes nothing, are only tested.
 - **The mode that's worked out for an output lets in nobody whom an input's mode shuts out,** to
   read or to write, whatever groups they're in. A folder counts as shutting out whoever can't enter
-  it, and a restored folder's mode lets in only those who can read the archive. That leaves out the
-  files' owners, and access lists. Finding the inputs' modes, and giving the result to the output,
-  are only tested.
+  it, and a restored folder's mode lets in only those who can read the archive. That leaves out
+  access lists, and the files' owners: a file that `--force` replaces can keep its owner, who can
+  then read it. Finding the inputs' modes, and giving the result to the output, are only tested.
 
 ## What's only tested, or checked at run time
 - **The loops that read and write blocks,** and their counts of bytes, are tested on generated
@@ -236,11 +237,12 @@ The proofs assume that memory doesn't run out.
   The matches, the line above and the blocks' positions are tested past 4 GiB, by starting near
   there. No test feeds that much, or runs on another kind of machine.
 - **Damage** is checked on every run, by each block's position, size and CRC-32, before the block is
-  written. It's proved that a block can't be returned without passing that check, and that
-  decompressing only succeeds after the archive's end. But about one random change in 4 billion
-  keeps its CRC, and a forger can always make one that does. Tests change each byte of an archive,
-  cut it at each byte, and drop, swap and repeat its blocks, even in files whose CRC recurs.
-  test/rescue.py checks that a stream gets the blocks before the damage.
+  written. It's proved that no block gets past without that check, and that decompressing a single
+  file only succeeds after the archive's end. That a folder's full restore reads to the end is only
+  tested. About one random change in 4 billion keeps its CRC, and a forger can always make one that
+  does. Tests change each byte of an archive, cut it at each byte, and drop, swap and repeat its
+  blocks, even in files whose CRC recurs. test/rescue.py checks that a stream gets the blocks before
+  the damage.
 - **That a bucket takes 64 bytes, and the fixed tables 96K at most,** is tested.
   `slow/large.py PROGRAM` measures the peak memory on a large file.
 - **That a failed run leaves the output as it was** is tested with simulated kills, power cuts and
@@ -252,8 +254,9 @@ The proofs assume that memory doesn't run out.
   files and links, in test/remove.py. Other tests edit the input, start a second run, and simulate
   kills, power cuts and disk failures, at its file operations. Mount points and sticky folders are
   only tried on a fake disk, and a mount from the same disk isn't tried.
-- **That the input is never written to** is tested for each way of naming it, in test/same_file.py.
-  That a file which appears during a run is kept is tested at each of the run's file operations.
+- **That the input is never written to** is tested for `compress` and `decompress`, with each way of
+  naming it, in test/same_file.py. `list` doesn't check for that: see REVIEWS.md.
+- **That a file which appears during a run is kept** is tested at each of the run's file operations.
 - **How well the models and the mixer predict** is tested, against plain versions where they have
   one.
 - **The report's figures,** and that asking for it doesn't change the archive, are tested. Some of
