@@ -1,0 +1,61 @@
+#!/usr/bin/env python3
+"""Changes $PROGRAM's input, on a real disk, while it's being compressed."""
+import os
+import random
+import signal
+import subprocess
+import time
+from pathlib import Path
+
+NOISE = random.Random(1).randbytes(1_500_000)
+NEW_YEAR = (1_577_836_800, 1_577_836_800)
+
+
+def compress_while(line, meddle):
+    """Calls `meddle` once the first block is written. Returns the exit code and the messages."""
+    command = f'exec "$PROGRAM" compress -m 1M {line}'
+    with subprocess.Popen(command, shell=True, stderr=subprocess.PIPE, text=True) as child:
+        while not any(draft.stat().st_size > 1000 for draft in Path().glob(".out*")):
+            assert child.poll() is None, (line, child.stderr.read())
+            time.sleep(0.005)
+        child.send_signal(signal.SIGSTOP)
+        try:
+            meddle()
+        finally:
+            child.send_signal(signal.SIGCONT)
+        errors = child.stderr.read()
+    return child.returncode, errors
+
+
+def changed(name):
+    return 2, f'cmc: "{name}": it has changed since it was read\n'
+
+
+def write_dated(name, text):
+    Path(name).write_text(text)
+    os.utime(name, NEW_YEAR)
+
+
+def a_new_version_with_the_old_time_is_not_removed():
+    def replace():
+        # On ext4 the new file gets the old one's inode number.
+        os.remove("in/a")
+        write_dated("in/a", "version 1.0.2")
+
+    Path("in/z").write_bytes(NOISE)
+    Path("out").write_text("older")
+    for meddle in [replace, lambda: write_dated("in/a", "version 1.0.2")]:
+        write_dated("in/a", "version 1.0.1")
+        result = compress_while("in out --force --remove", meddle)
+        assert result == changed("in/a"), result
+        assert Path("in/a").read_text() == "version 1.0.2" and Path("out").read_text() == "older"
+
+
+os.umask(0o022)
+TOP = os.getcwd()
+for number, case in enumerate([
+    a_new_version_with_the_old_time_is_not_removed,
+]):
+    os.makedirs(f"{TOP}/{number}/in")
+    os.chdir(f"{TOP}/{number}")
+    case()
