@@ -60,9 +60,10 @@ test "only compress takes --remove" with scenarios {
 }
 
 // What another program may do to a file that holds "one".
-type Edit = append | rewrite | lookalike
+type Edit = append | rewrite | lookalike | backdated
 
 fn make_edit(how: Edit, path: Path) {
+  _ = tasks.sleep(1s)  // So that the disk's clock has moved on.
   before = file_details.metadata(path, follow: false) else panic("it's missing")
   var modified = copy before.modified
   match how {
@@ -72,9 +73,10 @@ fn make_edit(how: Edit, path: Path) {
       modified.subsecond_nanos ^= 1
     }
     :lookalike => io.save(path, "two")
+    :backdated => io.open_to_write(path).write_at(0, "two")
   }
 
-  // So that each edit differs in just one way: the size, the time or the identity.
+  // So that each edit differs in at most one of the size, the time and the identity.
   file_details.set_times(path, modified, before.accessed)
 }
 
@@ -117,8 +119,9 @@ test "a file that's edited before its last check is kept, and fails the run" wit
       }
     }
 
-    // The one that's missed comes between the last check and the removal itself.
-    expect missed == 1 and early > 0
+    // One that's missed comes between the last check and the removal itself. A backdated one can
+    // also pass for the run's own renaming of the file, just before that or just after.
+    expect missed == (if how is :backdated { 3 } else { 1 }) and early > 0
   })
 }
 
@@ -169,7 +172,7 @@ fn is_on_disk(text: Str) -> Bool {
 }
 
 test "whenever a folder's file is edited or added, that's archived or kept" with scenarios {
-  how: Edit? = each(none, Edit.append, Edit.rewrite, Edit.lookalike)
+  how: Edit? = each(none, Edit.append, Edit.rewrite, Edit.lookalike, Edit.backdated)
   with_tool(() => {
     var operation = 0, missed = 0, early = 0
     loop {
@@ -213,6 +216,45 @@ test "whenever a folder's file is edited or added, that's archived or kept" with
     }
 
     expect missed == (if how is none { 0 } else { 1 }) and early > 0
+  })
+}
+
+test "a file with several names is removed, unless it's edited while it has one" with scenarios {
+  names = ["top/a", "top/b/c", "top/d"]
+  with_tool(() => {
+    var operation = 0, missed = 0
+    loop {
+      operation += 1
+      for name in io.list_names(".") { io.remove_tree("./{name}") }
+      write_file("top/b/c", "one")
+      for name in ["top/a", "top/d"] {
+        file_details.make_hard_link("top/b/c", system.any_path(name))
+      }
+
+      (result, was_edited) = sim.pause_at_file_operation(
+        operation,
+        1m,
+        () => run_command("compress top out -m 256K --remove"),
+        _ => {
+          make_edit(:backdated, current_path(names[0]) else return false)
+          true
+        },
+      )
+      if was_edited != true {
+        expect result == CommandResult {} and io.list_names(".") == ["out"]
+        break
+      }
+
+      if result == CommandResult {} {
+        expect run_command("decompress out top").exit_code == 0
+        if not names.all(name => read_file(name) == "two") { missed += 1 }
+      } else {
+        expect result.exit_code == 2 and result.stderr.contains("has changed") and is_on_disk("two")
+      }
+    }
+
+    // It's only missed just before each of the three names goes, and just after the first two.
+    expect missed == 5
   })
 }
 

@@ -16,12 +16,16 @@ pub fn Stamp.of(details: unix.Metadata) -> Stamp {
 
 pub fn Stamp.matches(self, now: unix.Metadata) -> Bool { self == Stamp.of(now) }
 
-// Nothing passes for the original but the same file, with the same size and time.
+// Nothing passes for the original but the same file, untouched. The system sets `changed` at every
+// edit, and no program can put it back.
 claim every first: unix.Metadata, now: unix.Metadata {
   if Stamp.of(first).matches(now) {
     now.kind == first.kind
       and now.device == first.device
       and now.inode == first.inode
-      and (now.kind is :folder or (now.size == first.size and now.modified == first.modified))
+      and (now.kind is :folder
+        or (now.size == first.size
+          and now.modified == first.modified
+          and now.changed == first.changed))
   }
 }

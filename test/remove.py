@@ -85,6 +85,9 @@ def a_folder_goes_and_nothing_outside_it():
             os.symlink(target, f"in/link{number}")
         os.link("outside/file", "in/hard")
         os.link("outside/file", "in/a/hard")
+        for name in ["in/a/twin", "in/twin"]:
+            os.link("in/.git", name)
+            os.link("in/link0", f"{name} link", follow_symlinks=False)
         deep = os.open("in", os.O_RDONLY)
         for _ in range(17):
             os.mkdir("d" * 255, dir_fd=deep)
