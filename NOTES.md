@@ -1,14 +1,5 @@
 # Notes
 
-## Open questions
-- **What should `--remove` do with an input that can't all be removed,** such as one that holds a
-  read-only folder? Removing a part of it would break rule 6, so it's refused before any
-  compressing, and no mode is changed to get past that.
-- **May the archive stay if `--remove` fails after saving it?** Saving and removing can't be one
-  step, so rule 6 can't cover a change or a disk failure that comes between them, or during the
-  removal. The archive stays, since it may be the only copy, and the message says so. With
-  `--force`, it has replaced the old one by then.
-
 ## Rules that must always hold
 1. I get back exactly the file that I compressed, on any machine, with nothing but the archive.
 2. No bit is ever given zero probability, so any file at all can be compressed.
@@ -17,7 +8,8 @@
 5. A damaged or incomplete archive is refused, and is never passed off as my file. That includes one
    whose blocks were lost, repeated or reordered, whatever the file holds. README.md gives the limit
    of version 1's archives.
-6. A run that fails leaves my files as they were.
+6. A run that fails leaves my files as they were. But if `--remove` fails once the archive is saved,
+   the archive stays, since it may be the only copy, and the message says so.
 7. The report adds up to what was really saved, and asking for it doesn't change the archive.
 8. The archives that I already have still give back my files.
 9. A private file's archive is private, and so is what's restored from it.
@@ -27,8 +19,8 @@
 12. What `list` shows, and what `--only` gives, is what a full restore has.
 13. The archive is the same, byte for byte, with or without `--remove`.
 14. `--remove` removes nothing outside INPUT.
-15. With `--remove`, exit code 0 means that the archive is saved and INPUT is gone. Nothing is
-    removed that the saved archive doesn't hold. README.md gives the limit of the check for changes.
+15. With `--remove`, exit code 0 means that the archive is saved and INPUT is gone. It never deletes
+    a version of a file that the archive doesn't hold, within README.md's limit.
 
 ## Other rules
 - A table is full, for a given key, when the key's bucket is. That's 3 entries for a context, and 8
@@ -56,8 +48,10 @@
   too private for the archive, or is removed before it's read. A file that's removed after that
   stays in the archive. Without `--remove`, an edit that keeps a file's size isn't noticed, and an
   entry that appears during the run is named as skipped, and the run succeeds.
-- With `--remove`, a run also fails if INPUT is moved or removed, or if it or an entry is replaced,
-  even by one with the same size and time.
+- With `--remove`, a run also fails if INPUT is moved or removed, or if a file or a link in it is
+  replaced, even by one with the same size and time. A folder that's replaced may be noticed only by
+  its contents.
+- `--remove` changes no mode to get past an input that it couldn't remove whole.
 - With `--remove`, an OUTPUT that leads out of INPUT by a link in it is saved where that leads, and
   the link is removed with the rest.
 - `--remove` removes a read-only file, and an empty read-only folder.

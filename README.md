@@ -79,19 +79,25 @@ These are refused with exit code 2, before any compressing:
   in their sticky folder. A folder that has one of those two flags and holds no file may only be
   found out during the removal.
 
-An entry that appears during the run, or a file that's replaced or whose size or modification time
-changes, is named and fails it with exit code 2. That's checked before the archive is saved, again
-before anything is removed, and for each entry just before it goes.
+An entry that appears during the run, or a file that's replaced or edited, is named and fails it
+with exit code 2, even if the file's size and modification time are as they were. So does a change
+to a file's mode, owner, hard links or extended attributes. That's checked before the archive is
+saved, again before anything is removed, and for each entry just before it goes.
 
-**The limit of that check.** It doesn't compare contents, so these are lost:
-- an edit that keeps both the size and the time. That's so of one that puts the time back, one in
-  the same tick of the disk's clock as the edit before it (a few milliseconds, or 2 seconds on FAT),
-  and some writes through a memory mapping;
+**The limit of that check.** It doesn't compare contents. It goes by a file's inode number, size,
+modification time and status-change time (ctime), which a program can't put back. So these are lost:
+- an edit that leaves all of those as they were. That's so of one in the same tick of the disk's
+  clock as the change before it (a few milliseconds, or 2 seconds on FAT), one that puts the time
+  back on a disk with no status-change time of its own, such as FAT, and some writes through a
+  memory mapping;
+- an edit that keeps the size and puts the time back, if it's all done in the instant when cmc
+  renames that file for its removal, or removes another of its hard links. Those set the
+  status-change time too;
 - a write that comes after the file's last check, as from a program that still has it open. So stop
   whatever writes to INPUT first.
 
-A change of mode or owner isn't noticed either, unless it's too private for the archive, and nor is
-an entry that comes and goes between two checks.
+A change of a folder's mode or owner isn't noticed either, unless it's too private for the archive
+or would stop the removal, and nor is an entry that comes and goes between two checks.
 
 **If the run fails,** INPUT and OUTPUT are as they were, unless the archive had been saved by then.
 In that case it stays. INPUT is renamed to `.partial-tree-of-NAME` for its removal, and gets its
@@ -213,9 +219,9 @@ proofs about blocks leave out the loops that read and write them, which are only
   synced a file, given it its name, and asked for that name to be synced. That this file holds the
   whole input, and that exit code 0 means INPUT is gone, are only tested.
 - **`--remove` looks at each entry before it removes it,** and goes on only if the entry has the
-  recorded kind, disk and inode number, and for a file or a link the recorded size and time. That
-  doesn't prove that it's the same file, since a disk can give a deleted file's number to a new one:
-  see REVIEWS.md. Recording those details, choosing what to remove, and that the early check for
+  expected kind, disk and inode number, and for a file or a link the expected size, modification
+  time and status-change time. Recording those details, expecting a new status-change time only
+  after its own renaming or removing, choosing what to remove, and that the early check for
   obstacles removes nothing, are only tested.
 - **The mode that's worked out for an output lets in nobody whom an input's mode shuts out,** to
   read or to write, whatever groups they're in. A folder counts as shutting out whoever can't enter

@@ -53,6 +53,7 @@ type Survey {
   catalog: Catalog,
   removes: Bool,
   stamps: Map<Text, Stamp> = Map(),        // For --remove, each entry's, in the catalog's order.
+  first_names: Map<Stamp, Text> = Map(),   // For --remove, the first path of each hard-linked file.
   limits: Map<Permissions, Text> = Map(),  // What the archive is narrowed by, and a path for each.
   skipped: Set<Text> = Set(),              // A message for each pipe, socket and device.
   problems: List<Text> = [],
@@ -110,7 +111,9 @@ fn Survey.visit(edit self, top: io.Folder, path: Str, output: unix.Metadata?) ->
   }
 
   if @removes {
-    @stamps[path] = Stamp.of(details)
+    stamp = Stamp.of(details)
+    @stamps[path] = stamp
+    if kind is not :folder and details.links > 1 { _ = @first_names.get_or_insert(stamp, path) }
     obstacle = top.with_parent(path, (folder, name) => {
       obstacle_to_removing(folder.handle, system.raw_name_bytes(name), details)
     })

@@ -102,7 +102,7 @@ fn is_mounted_in(folder: system.OpenFile, name: [u8]) -> Bool fails system.FsErr
 fn Original.check(self, opened: any file_details.Opened) {
   details = file_details.metadata_of(opened)
   if not @stamp.matches(details) { fail io.error(@path, :changed) }
-  @check_name(@name)
+  @check_name(@name, @stamp)
   @check_no_obstacle(details)
 }
 
@@ -111,9 +111,12 @@ fn Original.check_no_obstacle(self, details: unix.Metadata) {
   fail BadFolder { problems: ["\"{@path.display()}\": {why}"] }
 }
 
-fn Original.check_name(self, name: [u8]) {
-  details = details_in(@parent, name) catch reason { fail io.error(@path, reason) }
-  if not @stamp.matches(details) { fail io.error(@path, :changed) }
+fn Original.check_name(self, name: [u8], stamp: Stamp) {
+  if not stamp.matches(@details_at(name)) { fail io.error(@path, :changed) }
+}
+
+fn Original.details_at(self, name: [u8]) -> unix.Metadata {
+  details_in(@parent, name) catch reason { fail io.error(@path, reason) }
 }
 
 // A folder, and all that its archive holds.
@@ -134,19 +137,17 @@ fn Original.remove(self, tree: Tree?) {
     var name = copy @name, is_whole = true
     {
       stop_if_canceled(@path.display())
-      @check_name(name)
+      @check_name(name, @stamp)
       name = @set_aside()
-      @check_name(name)
+      stamp = if name == @name { @stamp } else { @stamp.renewed(@details_at(name)) }
+      @check_name(name, stamp)
       @sync_parent()
       if tree is some(Tree { top, survey }) {
         survey.compare(top, Survey.of(top, none, removes: true))
-        for path in survey.stamps.keys().reversed() {
-          remove_entry(top, path, survey.stamps[path])
-          is_whole = false
-        }
+        remove_entries(top, survey, edit is_whole)
       }
 
-      remove_unchanged(@parent, name, @stamp) catch reason { fail io.error(@path, reason) }
+      remove_unchanged(@parent, name, stamp) catch reason { fail io.error(@path, reason) }
     } catch failure {
       var problems: List<Text> = match failure {
         BadFolder(folder) => folder.problems
@@ -188,13 +189,32 @@ fn Original.put_back(self, name: [u8]) -> Bool {
   name == @name or FileControl.rename_new_in(@parent, name, @parent, @name) is :done
 }
 
-// A folder is only removed if it's empty, so whatever has appeared in it stays.
-fn remove_entry(top: io.Folder, path: Str, stamp: Stamp) {
+// It goes backward, so a folder follows its contents, and a file's first name is its last to go.
+fn remove_entries(top: io.Folder, survey: Survey, edit is_whole: Bool) {
+  var renewals = Map<Stamp, Stamp>()
+  for path in survey.stamps.keys().reversed() {
+    surveyed = survey.stamps[path]
+    was_there = remove_entry(top, path, renewals.get(surveyed) else surveyed)
+    is_whole = false
+    if was_there
+        and survey.first_names.get(surveyed) is some(first_name)
+        and file_details.metadata_in(top, first_name) is some(details) {
+      renewals[surveyed] = surveyed.renewed(details)
+    }
+  }
+}
+
+// A folder is only removed if it's empty, so whatever has appeared in it stays. Returns false if
+// the entry was gone already.
+fn remove_entry(top: io.Folder, path: Str, stamp: Stamp) -> Bool {
   top.with_parent(path, (folder, name) => {
     remove_unchanged(folder.handle, system.raw_name_bytes(name), stamp)
   }) catch failure {
     if failure.reason is not :missing { fail failure }
+    return false
   }
+
+  true
 }
 
 // The system can't look and remove in one step, so these two calls are as close as they can be.

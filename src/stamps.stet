@@ -2,8 +2,14 @@
 import system { FileKind, FileTime }
 import unix
 
-// A folder's size and time are left out, since removing its entries changes them.
-pub type Stamp { kind: FileKind, device: Int, inode: Int, size_and_time: (Int, FileTime)? }
+// A folder's size and times are left out, since removing its entries changes them.
+pub type Stamp {
+  kind: FileKind,
+  device: Int,
+  inode: Int,
+  size_and_time: (Int, FileTime)?,
+  changed: FileTime?,
+}
 
 pub fn Stamp.of(details: unix.Metadata) -> Stamp {
   Stamp {
@@ -11,10 +17,17 @@ pub fn Stamp.of(details: unix.Metadata) -> Stamp {
     device: details.device,
     inode: details.inode,
     size_and_time: if details.kind is :folder { none } else { (details.size, details.modified) },
+    changed: if details.kind is :folder { none } else { details.changed },
   }
 }
 
 pub fn Stamp.matches(self, now: unix.Metadata) -> Bool { self == Stamp.of(now) }
+
+// Renaming a file, or removing one of its names, sets `changed` too. This lets that pass, so it's
+// only for the moment after this run has checked the file and done so itself.
+pub fn Stamp.renewed(self, now: unix.Metadata) -> Stamp {
+  Stamp { ..self, changed: Stamp.of(now).changed }
+}
 
 // Nothing passes for the original but the same file, untouched. The system sets `changed` at every
 // edit, and no program can put it back.
@@ -27,5 +40,13 @@ claim every first: unix.Metadata, now: unix.Metadata {
         or (now.size == first.size
           and now.modified == first.modified
           and now.changed == first.changed))
+  }
+}
+
+// A renewal excuses no other difference, and no later change.
+claim every first: unix.Metadata, renamed: unix.Metadata, now: unix.Metadata {
+  if Stamp.of(first).renewed(renamed).matches(now) {
+    Stamp.of(first).matches(unix.Metadata { ..now, changed: first.changed })
+      and (now.kind is :folder or now.changed == renamed.changed)
   }
 }
