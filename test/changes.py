@@ -1,5 +1,6 @@
 #!/usr/bin/env python3
 """Changes $PROGRAM's input, on a real disk, while it's being compressed."""
+import itertools
 import os
 import random
 import signal
@@ -51,10 +52,35 @@ def a_new_version_with_the_old_time_is_not_removed():
         assert Path("in/a").read_text() == "version 1.0.2" and Path("out").read_text() == "older"
 
 
+def write_in_place(name, mode, contents):
+    with open(name, mode) as file:
+        file.write(contents)
+
+
+def a_file_that_changes_while_it_is_read_fails_the_run():
+    sources = [("in/f", "in/f"), ("in", "in/f")]
+    sources += [(f"- {how} in/f", "standard input") for how in ["<", "0<>"]]
+    edits = [("r+b", NOISE[::-1]), ("ab", b"one more line\n"), ("wb", b"rotated\n")]
+    for (source, name), (mode, contents) in itertools.product(sources, edits):
+        Path("in/f").write_bytes(NOISE)
+        result = compress_while(f"{source} out", lambda: write_in_place("in/f", mode, contents))
+        assert result == changed(name) and os.listdir() == ["in"], (source, mode, result)
+
+    # A stream gets no complete archive. The shell writes this one where a draft would be.
+    for source, name in sources:
+        Path("in/f").write_bytes(NOISE)
+        result = compress_while(f"{source} - > .out", lambda: write_in_place("in/f", *edits[0]))
+        assert result == changed(name), (source, result)
+        restore = [os.environ["PROGRAM"], "decompress", ".out", "back"]
+        assert subprocess.run(restore, capture_output=True).returncode == 1
+        os.remove(".out")
+
+
 os.umask(0o022)
 TOP = os.getcwd()
 for number, case in enumerate([
     a_new_version_with_the_old_time_is_not_removed,
+    a_file_that_changes_while_it_is_read_fails_the_run,
 ]):
     os.makedirs(f"{TOP}/{number}/in")
     os.chdir(f"{TOP}/{number}")
