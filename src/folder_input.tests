@@ -131,3 +131,25 @@ test "a change is noticed, whether it's before the file is read or after" with s
     }
   })
 }
+
+type Count = Int where 1 <= it <= 8
+
+test "a folder's file is refused if it's rewritten partway through, and not before or after" (
+  sizes: [Count; 3],
+  count: Count,
+  reads_before: Count,
+) with Fs, Disk, FileInfo, FileControl = system.FakeDisk.new() {
+  top = io.Folder.open_or_create("top")
+  for number, size in sizes { top.save("{number}", "a".repeat(size)) }
+  survey = Survey.of(top, none, removes: false)
+  var contents = Contents {}, done = 0
+  for _ in 1..reads_before { done += contents.read(top, survey, count).size }
+
+  overwrite("top/1", "b".repeat(sizes[1]))
+  if sizes[0] < done < sizes[0] + sizes[1] {
+    expect contents.read(top, survey, 24) fails io.Error { reason: :changed, .. }
+  } else {
+    whole = concat(["a".repeat(sizes[0]), "b".repeat(sizes[1]), "a".repeat(sizes[2])])
+    expect contents.read(top, survey, 24) == whole[done..]
+  }
+}

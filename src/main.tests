@@ -245,6 +245,62 @@ test "whenever another program takes the output's name, its file is kept" with s
   })
 }
 
+// Writes over a file in place, a second after whatever came before.
+fn overwrite(path: Path, contents: [u8]) {
+  _ = tasks.sleep(1s)
+  file = io.open_to_write(path)
+  file.write_at(0, contents)
+  file.resize(contents.size)
+}
+
+// How much has been written to the temporary file for `out`.
+fn draft_size() -> Int {
+  io.list_names(".").filter(name => name.starts_with(".out")).sum(name => details_of(name).size)
+}
+
+test "whenever a file is rewritten, the archive holds one version, or the run fails"
+    with scenarios {
+  (input, only) = each(("top/file", ""), ("top", " --only file"))
+
+  // A file of this size takes more than one read.
+  (first, second) = ("a".repeat(4200), "b".repeat(each(4150, 4200, 4250)))
+  with_tool(() => {
+    var operation = 0, failed_at = Set<Int>()
+    loop {
+      operation += 1
+      io.remove("out")
+      write_file("top/file", first)
+
+      // So that the catalog takes the same bytes each time.
+      time = system.FileTime.from_seconds(0)
+      for path in ["top", "top/file"] { file_details.set_times(system.any_path(path), time, time) }
+      (result, written) = sim.pause_at_file_operation(
+        operation,
+        1m,
+        () => run_command("compress {input} out -m 256K"),
+        _ => {
+          overwrite("top/file", second)
+          draft_size()
+        },
+      )
+      size = written else break
+
+      if result == CommandResult {} {
+        expect [first[..], second[..]].has(run_command("decompress out -{only}").stdout)
+      } else {
+        expect result == refused(2, "{io.error("top/file", :changed)}") and not io.exists("out")
+        failed_at.add(size)
+      }
+    }
+
+    // The file is read between two writes of the archive, and only a change then fails the run. But
+    // a folder's file has to keep its size throughout.
+    if input == "top/file" or second.size == first.size {
+      expect failed_at.size == 1 and not failed_at.has(0)
+    }
+  })
+}
+
 type Mode = Int where 0 <= it <= 0o777
 
 fn details_of(name: Str) -> unix.Metadata {
