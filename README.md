@@ -31,6 +31,17 @@ Either direction takes 1.5 to 2 seconds for each MB. With the default memory, in
 | Part of an executable | 2,000,000 | 879,104 | 763,072 |
 | Go source code | 35,647,769 | 4,288,408 | 3,030,607 |
 
+## A file that changes during the run
+If a regular file's size or modification time changes while `compress` is reading it, it's named
+and the run fails with exit code 2. That's so for INPUT, for a file that's redirected to standard
+input, and for a file in a folder, and it includes a growing log. Nothing is saved, and a stream
+gets no complete archive. A pipe isn't watched.
+
+A file is being read from its first read to its last, and the compressing of its last block comes
+after that. A change before or after doesn't fail the run, unless it's to the size of a folder's
+file, or there's `--remove`. An edit that keeps both the size and the time isn't noticed, and nor is
+a program that has paused halfway through rewriting the file.
+
 ## Folders
 `compress FOLDER ARCHIVE` keeps every file, folder and symbolic link below FOLDER, with names byte
 for byte. Files and folders keep their nine permission bits, and their modification times to the
@@ -262,6 +273,9 @@ proofs about blocks leave out the loops that read and write them, which are only
   only tried on a fake disk, and a mount from the same disk isn't tried.
 - **That the input is never written to** is tested for `compress` and `decompress`, with each way of
   naming it, in test/same_file.py. `list` doesn't check for that: see REVIEWS.md.
+- **That an archive holds one version of each file** is checked on every run, by the file's size and
+  time after each read. Tests rewrite a file at each of the run's file operations, and
+  test/changes.py does it to real files, standard input and streams.
 - **That a file which appears during a run is kept** is tested at each of the run's file operations.
 - **How well the models and the mixer predict** is tested, against plain versions where they have
   one.

@@ -186,7 +186,15 @@ fn Survey.compare(self, top: io.Folder, later: Survey) {
 }
 
 // Reads a survey's files as one stream. It's `offset` bytes into item number `item`.
-type Contents { item: Size = 0, offset: Size = 0, file: io.File? = none }
+type Contents { item: Size = 0, offset: Size = 0, opened: OpenedFile? = none }
+
+// A file, and how it was before any of it was read.
+type OpenedFile { file: io.File, first: unix.Metadata }
+
+fn OpenedFile.of(take file: io.File) -> OpenedFile {
+  first = file_details.metadata_of(file)
+  OpenedFile { file, first }
+}
 
 // Returns the next `count` bytes, or fewer after the last file.
 fn Contents.read(edit self, top: io.Folder, survey: Survey, count: Size) -> List<u8> {
@@ -195,18 +203,20 @@ fn Contents.read(edit self, top: io.Folder, survey: Survey, count: Size) -> List
     stop_if_canceled(top.name)
     if item.entry.kind is :file(size) {
       path = system.decode_file_name(item.entry.path)
-      file = @file.take() else top.open(path)
+      OpenedFile { file, first } = (@opened.take() else OpenedFile.of(top.open(path)))
+      wanted = min(count - bytes.size, size - @offset)
+      bytes.append(file.read_exact(@offset, wanted) else fail file.error(:changed))
+
       details = file_details.metadata_of(file)
+      if not stamps.is_same_version(first, details) { fail file.error(:changed) }
       if not survey.covers(limit_of(details)) { fail file.error(:changed) }
       if survey.stamps.get(path) is some(stamp) and not stamp.matches(details) {
         fail file.error(:changed)
       }
 
-      wanted = min(count - bytes.size, size - @offset)
-      bytes.append(file.read_exact(@offset, wanted) else fail file.error(:changed))
       @offset += wanted
       if @offset < size {
-        @file = file
+        @opened = OpenedFile { file, first }
         break
       }
 

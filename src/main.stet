@@ -105,17 +105,62 @@ type Input { file: io.File?, reader: io.Reader }
 
 fn Input.open(path: Path?) -> Input {
   file = if path is some(named) { io.open(named) } else { none }
-  reader = if file is some(opened) { opened.reader() } else { io.stdin() }
+  reader = reader_of(file)
   Input { file, reader }
+}
+
+fn reader_of(file: io.File?) -> io.Reader {
+  if file is some(opened) { opened.reader() } else { io.stdin() }
 }
 
 // Returns the next `count` bytes, or fewer at the end of the input.
 fn Input.read(edit self, count: Size) -> List<u8> {
   stop_if_canceled(@reader.name)
   _ = @reader.fill(count)
+  @take_buffered(count)
+}
+
+fn Input.take_buffered(edit self, count: Size) -> List<u8> {
   bytes = copy @reader.buffered().first_items(count)
   @reader.skip(bytes.size)
   bytes
+}
+
+// How far an input has been read. A regular file was as `first` has it before the first read.
+type Reading = unbegun | stream | regular(first: unix.Metadata) | ended
+
+// Like `read`, but fails if a regular file changes between its first read and its last.
+fn Input.read_one_version(edit self, edit reading: Reading, count: Size) -> List<u8> {
+  stop_if_canceled(@reader.name)
+  if reading is :unbegun {
+    reading = if @details() is some(first) and first.kind is :file {
+      :regular(first)
+    } else {
+      :stream
+    }
+
+    // A reader stops at the size that its file had when the reader was made.
+    @reader = reader_of(@file)
+  }
+
+  if reading is :stream { return @read(count) }
+  if reading is :regular(first) {
+    // One more byte shows whether this is the last read.
+    found = @reader.fill(count + 1) catch failure {
+      @check_version(first)
+      fail failure
+    }
+
+    @check_version(first)
+    if found <= count { reading = :ended }
+  }
+
+  @take_buffered(count)
+}
+
+fn Input.check_version(self, first: unix.Metadata) {
+  if @details() is some(now) and stamps.is_same_version(first, now) { return }
+  fail io.Error { path: @reader.name, reason: :changed }
 }
 
 // Looks at the header, and leaves it to be read. Whoever reads it reports any damage.
@@ -132,14 +177,15 @@ fn stop_if_canceled(name: Str) {
   if not tasks.yield_now() { fail io.Error { path: name, reason: :canceled } }
 }
 
+// Returns none if the system doesn't say what standard input is.
+fn Input.details(self) -> unix.Metadata? {
+  if @file is some(opened) { return file_details.metadata_of(opened) }
+  file_details.metadata("/dev/stdin", follow: true)
+}
+
 // Returns its permissions if it's a regular file, and otherwise nothing.
 fn Input.limits(self) -> List<Permissions> {
-  details = if @file is some(opened) {
-    file_details.metadata_of(opened)
-  } else {
-    file_details.metadata("/dev/stdin", follow: true) else return []
-  }
-
+  details = @details() else return []
   if details.kind is :file { [permissions_of(details)] } else { [] }
 }
 
@@ -169,10 +215,11 @@ fn compress(options: Compress) {
 
 fn compress_file(options: Compress, original: Original?, edit accounts: Report?) -> archive.Sizes {
   var input = Input.open(options.input.path()), sizes = archive.Sizes { file: 0, archive: 0 }
+  var reading = Reading.unbegun
   limits = input.limits()
   write_output(options.input.path(), limits, options.output.path(), options.force, write => {
     sizes = archive.compress(options.memory.size, edit accounts, count => {
-      block = input.read(count)
+      block = input.read_one_version(edit reading, count)
       if original is some(first) and input.file is some(opened) { first.check(opened) }
       block
     }, write)

@@ -1,8 +1,15 @@
-// Tells whether a file, folder or link is still the one that was compressed.
+// Tells whether a file, folder or link has changed during the run.
 import system { FileKind, FileTime }
 import unix
 
-// A folder's size and times are left out, since removing its entries changes them.
+// Whether an open file has kept its contents, as far as its size and time show. It may have got
+// another name or mode.
+pub fn is_same_version(first: unix.Metadata, now: unix.Metadata) -> Bool {
+  now.size == first.size and now.modified == first.modified
+}
+
+// For --remove, which has to be surer. A folder's size and times are left out, since removing its
+// entries changes them.
 pub type Stamp {
   kind: FileKind,
   device: Int,
