@@ -111,3 +111,28 @@ start([("in", TEXT, 0o600)])
 os.mkfifo("pipe")
 run(f"timeout 60 cat pipe > out & {COMPRESS} in pipe --force && wait")
 assert Path("out").read_bytes() == archive and os.stat("pipe").st_mode == stat.S_IFIFO | 0o644
+
+# A replaced file keeps its owner only if the input lets them in. Only root can give a file away.
+THEM = 4242
+OWNERS = [  # The input's mode and owner, how it's given, and the output's owner and mode.
+    (0o600, 0, "{} in", 0, 0o600),
+    (0o600, 0, "{} - < in", 0, 0o600),
+    (0o640, THEM + 1, "{} in", 0, 0o600),
+    (0o644, 0, "{} in", THEM, 0o644),
+    (0o600, THEM, "{} in", THEM, 0o600),
+    (0o600, THEM, "{} - < in", THEM, 0o600),
+    (0o600, 0, "cat in | {} -", THEM, 0o664),
+    (0o600, 0, "mkfifo -m 600 pipe; timeout 60 cp in pipe & {} pipe", THEM, 0o664),
+]
+
+for (command, given, made), (mode, owner, source, keeper, after) in itertools.product(
+    COMMANDS, OWNERS if os.geteuid() == 0 else []
+):
+    start([("in", given, mode), ("out", b"old", 0o664)])
+    os.chown("in", owner, 0)
+    os.chown("out", THEM, THEM)
+    line = f"{source.format(command)} out --force"
+    run(line)
+    expect("out", made, after, line)
+    found = os.stat("out")
+    assert (found.st_uid, found.st_gid) == (keeper, THEM), f"{found.st_uid} owns it after: {line}"
