@@ -357,6 +357,91 @@ test "an output loses just the rights that its input withholds" (
   })
 }
 
+type Job = compress_file | compress_folder | compress_pipe | decompress_file | decompress_part
+type User = Int where 0 <= it <= 2
+
+// With none it's public, which a drawn mode would seldom be.
+fn mode_without(withheld: Mode?) -> Mode { 0o755 & ~(withheld else 0) }
+
+test "a replaced file keeps its owner only if the input is public, a pipe, or a file of theirs" (
+  job: Job,
+  withheld: [Mode?; 2],
+  input_owner: User,
+  old_owner: User,
+  old_mode: Mode,
+  is_same_group: Bool,
+) with scenarios {
+  (file_mode, folder_mode) = (mode_without(withheld[0]), mode_without(withheld[1]))
+  with_tool(() => {
+    main_host().edit_disk(disk => { disk.ignores_modes = true })
+    write_file("top/file", "text")
+    expect run_command("compress top top.cmc -m 256K") == CommandResult {}
+    for name in ["poem", "poem.cmc", "top.cmc", "top/file", "top"] {
+      file_details.chown(system.any_path(name), input_owner, 0)
+      file_details.chmod(system.any_path(name), if name == "top" { folder_mode } else { file_mode })
+    }
+
+    write_file("out", "replace me")
+    give("out", old_mode, if is_same_group { 0 } else { 7 })
+    file_details.chown("out", old_owner, none)
+
+    is_public = file_mode & 0o444 == 0o444
+    is_let_in = is_public or input_owner == old_owner
+    (command, is_kept) = match job {
+      :compress_file => ("compress -m 256K poem", is_let_in)
+      :compress_folder => ("compress -m 256K top", is_public and folder_mode & 0o555 == 0o555)
+      :compress_pipe => ("compress -m 256K -", true)
+      :decompress_file => ("decompress poem.cmc", is_let_in)
+      :decompress_part => ("decompress top.cmc --only file", is_let_in)
+    }
+
+    expect run_command("{command} out --force") == CommandResult {}
+    expect details_of("out").user == if is_kept { old_owner } else { 0 }
+    expect details_of("out").group == if is_same_group { 0 } else { 7 }
+    if job is :compress_file | :decompress_file {
+      expect details_of("out").mode == plain_mode(old_mode, file_mode, is_same_group)
+    }
+  })
+}
+
+// Plays a user who opens each hidden file that they own or may read.
+fn open_drafts(user: Int) -> List<io.File> {
+  io.list_names(".")
+    .filter(name => name.starts_with("."))
+    .filter(name => details_of(name).user == user or details_of(name).mode & 0o044 != 0)
+    .map(name => io.open("./{name}"))
+}
+
+test "whenever a replaced file's owner opens the temporary file, they get nothing" with scenarios {
+  command = each("compress poem old -m 256K -f", "decompress poem.cmc old -f")
+  with_tool(() => {
+    for name in ["poem", "poem.cmc"] { give(name, 0o600, 0) }
+
+    var operation = 0
+    loop {
+      operation += 1
+      write_file("old", "replace me")
+      give("old", 0o666, 5)
+      file_details.chown("old", 5, none)
+      (result, opened) =
+        sim.pause_at_file_operation(operation, 1m, () => run_command(command), _ => open_drafts(5))
+      expect result == CommandResult {} and details_of("old").user == 0
+      expect (opened else break).all(file => file.size() == 0)
+    }
+
+    expect io.list_names(".").all(name => not name.starts_with("."))
+  })
+}
+
+test "whatever fails, someone else's file is as it was, or is wholly replaced" with scenarios {
+  with_tool(() => {
+    give("poem", 0o600, 0)
+    write_file("old", "replace me")
+    file_details.chown("old", 5, 5)
+    check_all_or_nothing("compress poem old -f -m 256K")
+  })
+}
+
 // The modes of the hidden files that hold any data.
 fn temporary_modes() -> List<Int> {
   hidden = io.list_names(".").filter(name => name.starts_with("."))
