@@ -21,6 +21,7 @@
 14. `--remove` removes nothing outside INPUT.
 15. With `--remove`, exit code 0 means that the archive is saved and INPUT is gone. It never deletes
     a version of a file that the archive doesn't hold, within README.md's limit.
+16. Nobody whom the input shuts out can read the output by having owned the file that it replaced.
 
 ## Other rules
 - A table is full, for a given key, when the key's bucket is. That's 3 entries for a context, and 8
@@ -42,7 +43,8 @@
 - A single file's archive holds its bytes, and not its name, permissions or times.
 - A folder's archive doesn't hold the folder's own name, owners, groups, set-ID or sticky bits,
   extended attributes, or a link's time.
-- Only modes and groups count for privacy, and not access lists.
+- Only modes, groups and a replaced file's owner count for privacy, and not access lists.
+- Everyone may read an input only if its owner may too, and may enter each of its folders.
 - A disk with fixed modes is refused only if it would let in a reader whom the input shuts out.
 - Compressing a folder also fails if an entry changes its kind or its target during the run, becomes
   too private for the archive, or is removed before it's read. A file that's removed after that

@@ -143,6 +143,12 @@ one of those folders gets no rights. What's restored from it starts from its rec
 OUTPUT itself is narrowed. Whoever can't read the archive can't enter OUTPUT, even while it's
 unfinished.
 
+A replaced output keeps its old owner only if everyone may read all of the input, or the input is a
+pipe, or a single file or device of that same owner. Otherwise it belongs to whoever ran the
+command, as it always does unless that's root. When root takes a file over, it keeps its group and
+its narrowed mode, but not its access list or extended attributes, and a device narrows that mode as
+a file does. No data goes into a file that the old owner has had.
+
 A disk with fixed modes, such as FAT, is refused only if it would let in a reader whom the input
 shuts out. Access lists aren't compared.
 
@@ -237,8 +243,13 @@ proofs about blocks leave out the loops that read and write them, which are only
 - **The mode that's worked out for an output lets in nobody whom an input's mode shuts out,** to
   read or to write, whatever groups they're in. A folder counts as shutting out whoever can't enter
   it, and a restored folder's mode lets in only those who can read the archive. That leaves out
-  access lists, and the files' owners: a file that `--force` replaces can keep its owner, who can
-  then read it. Finding the inputs' modes, and giving the result to the output, are only tested.
+  access lists, and the files' owners. Finding the inputs' modes, and giving the result to the
+  output, are only tested.
+- **The rule for keeping a replaced file's owner passes nobody whom the input shuts out.** Unless
+  the input is a pipe, they own that single file, or its modes let them read all of it, whatever
+  groups they're in. A temporary file that could have inherited an owner is only saved after a check
+  of its owner has passed. That the check applies this rule to the real owners and modes, and that
+  an owner who may stay does, are only tested.
 
 ## What's only tested, or checked at run time
 - **The loops that read and write blocks,** and their counts of bytes, are tested on generated

@@ -24,7 +24,7 @@ fn compress_folder(
   for message in survey.skipped { warn(message) }
 
   var contents = Contents {}, sizes = archive.Sizes { file: 0, archive: 0 }
-  write_output(path, survey.limits.keys(), output, options.force, write => {
+  write_output(path, :folder(survey.limits.keys()), output, options.force, write => {
     sizes = archive.compress(
       options.memory.size,
       edit accounts,

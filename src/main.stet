@@ -17,7 +17,7 @@ import ./entries { Attributes, Entry, Kind }
 import ./framing { BadArchive }
 import ./listing
 import ./memory { Memory, max_memory }
-import ./privacy { Permissions }
+import ./privacy { Permissions, Source }
 import ./report { Report }
 import ./stamps { Stamp }
 
@@ -183,10 +183,13 @@ fn Input.details(self) -> unix.Metadata? {
   file_details.metadata("/dev/stdin", follow: true)
 }
 
-// Returns its permissions if it's a regular file, and otherwise nothing.
-fn Input.limits(self) -> List<Permissions> {
-  details = @details() else return []
-  if details.kind is :file { [permissions_of(details)] } else { [] }
+fn Input.source(self) -> Source {
+  details = @details() else return :pipe
+  match details.kind {
+    :pipe => :pipe
+    :file => :file(details.user, permissions_of(details))
+    else => :device(details.user, permissions_of(details))
+  }
 }
 
 fn permissions_of(details: unix.Metadata) -> Permissions {
@@ -216,8 +219,8 @@ fn compress(options: Compress) {
 fn compress_file(options: Compress, original: Original?, edit accounts: Report?) -> archive.Sizes {
   var input = Input.open(options.input.path()), sizes = archive.Sizes { file: 0, archive: 0 }
   var reading = Reading.unbegun
-  limits = input.limits()
-  write_output(options.input.path(), limits, options.output.path(), options.force, write => {
+  source = input.source()
+  write_output(options.input.path(), source, options.output.path(), options.force, write => {
     sizes = archive.compress(options.memory.size, edit accounts, count => {
       block = input.read_one_version(edit reading, count)
       if original is some(first) and input.file is some(opened) { first.check(opened) }
@@ -239,8 +242,8 @@ fn decompress(options: Decompress) {
 
   if options.only is not none or input.holds_folder() { return decompress_folder(input, options) }
 
-  limits = input.limits()
-  write_output(options.input.path(), limits, options.output.path(), options.force, write => {
+  source = input.source()
+  write_output(options.input.path(), source, options.output.path(), options.force, write => {
     archive.decompress(options.max_memory.size, count => input.read(count), write)
   })
 }

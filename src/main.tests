@@ -404,6 +404,20 @@ test "a replaced file keeps its owner only if the input is public, a pipe, or a 
   })
 }
 
+test "a device's output loses its owner and its readers, unless the device is public"
+    with scenarios {
+  (mode, owner, expected) = each((0o600, 0, 0o600), (0o660, 0, 0o600), (0o644, 5, 0o666))
+  with_tool(() => {
+    write_file("/dev/disk", poem)
+    file_details.chmod("/dev/disk", mode)
+    write_file("out", "replace me")
+    give("out", 0o666, 5)
+    file_details.chown("out", 5, none)
+    expect run_command("compress /dev/disk out -m 256K --force") == CommandResult {}
+    expect details_of("out").user == owner and details_of("out").mode == expected
+  })
+}
+
 // Plays a user who opens each hidden file that they own or may read.
 fn open_drafts(user: Int) -> List<io.File> {
   io.list_names(".")

@@ -37,12 +37,11 @@ fn is_descriptor(path: Path) -> Bool {
 }
 
 // A file gets all that `fill` writes, or is left as it was. A stream gets all that comes before an
-// archive's damage. `limits` are the permissions of what it's made from. A file from a folder's
-// archive has `restored` attributes, which take the place of the usual ones. With `needs_file`, a
-// stream is refused.
+// archive's damage. A file from a folder's archive has `restored` attributes, which take the place
+// of the usual ones. With `needs_file`, a stream is refused.
 fn write_output<E>(
   input: Path?,
-  limits: [Permissions],
+  source: Source,
   output: Path?,
   force: Bool,
   fill: fn(fn([u8]) fails io.Error) fails E | BadArchive | io.Error,
@@ -52,12 +51,12 @@ fn write_output<E>(
   // There are two ways to write, and neither starts until the output is checked.
   claim never uses files except [files.read, io.save_or_print, save_with, obstacle_to_removing]
   claim before save_with(saved, replaces, kept_to, _, _) {
-    last check_output(output: saved) returned _ and replaces == force and kept_to == limits
+    last check_output(output: saved) returned _ and replaces == force and kept_to == source
   }
 
   claim if succeeds and needs_file { save_with returned _ }
 
-  // This one takes no notice of the limits, so it's not for a file that has to be created or
+  // This one takes no notice of the source, so it's not for a file that has to be created or
   // replaced.
   claim before io.save_or_print(saved, _) {
     last check_output(output: saved) returned target
@@ -66,7 +65,7 @@ fn write_output<E>(
 
   target = check_output(input, output, force)
   if output is some(path) and target is not :stream and not (force and is_descriptor(path)) {
-    save_with(path, force, limits, fill, restored) catch io.Error { reason: :exists, .. } {
+    save_with(path, force, source, fill, restored) catch io.Error { reason: :exists, .. } {
       fail BadOutput.exists
     }
 
@@ -88,19 +87,26 @@ fn write_output<E>(
   if damage is some(problem) { fail problem }
 }
 
-// Like `io.save_with`, but the file is no more open than any of `limits`.
+// Like `io.save_with`, but the file is no more open than its source.
 //
 // Without `force`, it fails with `exists` if anything has the name. The rename itself finds that
 // out, so there's no moment at which another program's new file could be replaced.
 fn save_with<E>(
   output: Path,
   force: Bool,
-  limits: [Permissions],
+  source: Source,
   fill: fn(fn([u8]) fails io.Error) fails E | io.Error,
   restored: Attributes?,
 ) {
   claim before Disk.draft(_, _, overwrite, _) { force or overwrite is :nothing }
   claim before Disk.publish(_, _, _) { io.File.sync returned _ }
+
+  // A draft that may have taken the old file's owner is only saved if that owner has passed.
+  claim before Disk.publish(_, _, _) {
+    last create_draft(_, _, overwrite, _) returned _
+      and (overwrite is :nothing | :any_file or last wrong_owner returned none)
+  }
+
   claim if succeeds { Disk.publish returned :done and io.sync_parent returned _ }
 
   path = if force { file_details.resolve_link(output) } else { output }
@@ -109,15 +115,21 @@ fn save_with<E>(
   folder = open_folder_of(path)
 
   // A new file is narrow from the start, since whoever opens it now can read it later.
+  var limits = source.limits()
   var mode: privacy.Mode? = if restored is none { none } else { 0o600 }
   for input in limits {
     mode = privacy.narrowed_mode(Permissions { ..input, mode: mode else 0o666 }, input)
   }
 
   overwrite: system.Overwrite = if force { :writable } else { :nothing }
-  draft = create_draft(folder, path, overwrite, mode)
+  var draft = create_draft(folder, path, overwrite, mode)
 
   {
+    if force and wrong_owner(draft, source) is some(inherited) {
+      limits = source.permissions()  // That owner chose the mode, so even a device's counts.
+      start_over(edit draft, folder, path, inherited, limits)
+    }
+
     // Until it's whole its owner keeps their rights, which the next run needs to clear it away.
     if restored is some(kept) { restore_mode(draft, kept.mode | 0o600, limits) }
     if not limits.is_empty() { keep_within(draft, limits) }
@@ -161,6 +173,31 @@ fn create_draft(
     :ok(handle) => io.File.of(handle, path.display())
     :failed(reason) => fail io.error(path, reason)
   }
+}
+
+// If a draft belongs to someone else who may not have the output, returns its mode and group.
+fn wrong_owner(draft: io.File, source: Source) -> Permissions? {
+  details = file_details.metadata_of(draft)
+  if details.user == Process.user() or source.may_go_to(details.user) { return none }
+  permissions_of(details)
+}
+
+// Swaps a draft for one that's this user's from the start. It's no use changing the owner, who may
+// have opened it already. Only the mode and the group carry over, and no access list of theirs.
+fn start_over(
+  edit draft: io.File,
+  folder: system.OpenFile,
+  path: Path,
+  inherited: Permissions,
+  limits: [Permissions],
+) {
+  if Disk.unlink(draft.handle) is :failed(reason) { fail draft.error(reason) }
+  draft = create_draft(folder, path, :any_file, 0o600)
+  if file_details.metadata_of(draft).group != inherited.group {
+    file_details.set_metadata(draft, group: inherited.group)
+  }
+
+  restore_mode(draft, inherited.mode & 0o777, limits)
 }
 
 // A draft may have taken the old file's mode, and its group isn't known until it exists.

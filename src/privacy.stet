@@ -1,12 +1,50 @@
-// Decides how open an output file may be, given its inputs.
+// Decides how open an output file may be, and who may own it, given its inputs.
 
 pub type Mode = Int where 0 <= it <= 0o7777
 
 pub data Permissions { mode: Mode, group: Int }
 
-// The rights to read and write, as a mode has them for others, and for its group.
+// The rights to read and write, as a mode has them for others, for its group and for its owner.
 const for_others = 0o006
 const for_group = 0o060
+const for_owner = 0o600
+
+// What an output is made from. A folder has a limit for itself, and for each file and folder in it.
+pub type Source =
+  | pipe
+  | file(owner: Int, permissions: Permissions)
+  | device(owner: Int, permissions: Permissions)
+  | folder(limits: List<Permissions>)
+
+pub fn Source.permissions(self) -> List<Permissions> {
+  match self {
+    :pipe => []
+    :file(_, permissions) | :device(_, permissions) => [permissions]
+    :folder(limits) => limits
+  }
+}
+
+// What an output is usually narrowed by.
+pub fn Source.limits(self) -> List<Permissions> {
+  if self is :device(_, _) { [] } else { @permissions() }
+}
+
+// Whether a file that the output replaces may keep this owner, who can read it whatever its mode.
+pub fn Source.may_go_to(self, user: Int) -> Bool {
+  // They own the input, or else they can read all of it, whatever groups they're in.
+  claim every groups: [Int] {
+    if result {
+      match self {
+        :pipe => true
+        :file(owner, input) | :device(owner, input) => owner == user or input.may_read(groups)
+        :folder(limits) => limits.all(input => input.may_read(groups) and input.mode & 0o400 != 0)
+      }
+    }
+  }
+
+  if self is :file(owner, _) | :device(owner, _) and owner == user { return true }
+  @permissions().all(input => input.mode & 0o444 == 0o444)
+}
 
 // Returns the output's mode, less the rights to read or write that the input withholds.
 pub fn narrowed_mode(output: Permissions, input: Permissions) -> Mode {
@@ -81,6 +119,7 @@ pub fn limit_of_folder(folder: Permissions) -> Permissions {
   }
 
   var mode: Mode = folder.mode
+  if mode & 0o100 == 0 { mode &= ~for_owner }
   if mode & 0o010 == 0 { mode &= ~for_group }
   if mode & 0o001 == 0 { mode &= ~for_others }
   Permissions { ..folder, mode }
