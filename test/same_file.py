@@ -25,6 +25,7 @@ os.link("f", "hard")
 os.symlink("f", "soft")
 archive = run("compress -m 256K f -").stdout
 
+refusal = (2, b"cmc: the output is the same file as the input\n")
 wrong = []
 for (command, given, made), (source, reading), (target, writing), force in itertools.product(
     [("compress -m 256K", text, archive), ("decompress", archive, text)],
@@ -35,7 +36,6 @@ for (command, given, made), (source, reading), (target, writing), force in itert
     file.write_bytes(given)
     arguments = f"{command} {force} {source} {target} {reading} {writing}"
     result = run(arguments)
-    refusal = (2, b"cmc: the output is the same file as the input\n")
     if (result.returncode, result.stderr) != refusal or file.read_bytes() != given:
         wrong.append(arguments)
 
@@ -47,6 +47,18 @@ for (command, given, made), (source, reading), (target, writing), force in itert
         assert Path("other").read_bytes() == made
 
 assert not wrong, f"{len(wrong)} weren't refused, such as: {wrong[0]}"
+
+# A listing always goes to standard output.
+os.mkdir("folder")
+Path("folder/a").write_bytes(text)
+archive = run("compress -m 256K folder -").stdout
+for (source, reading), how in itertools.product(INPUTS, [">>", "1<>"]):
+    file.write_bytes(archive)
+    result = run(f"list {source} {reading} {how} f")
+    assert (result.returncode, result.stderr) == refusal, (source, how, result)
+    assert file.read_bytes() == archive
+    assert run(f"list {source} {reading} > other").returncode == 0
+    assert Path("other").read_bytes() == b"f 280 a\n"
 
 # A device isn't changed by a write, so it can be both, as a terminal often is.
 assert run("compress -m 256K - - < /dev/null > /dev/null").returncode == 0
