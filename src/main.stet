@@ -262,6 +262,9 @@ fn complain(exit_code: u8, message: Str) -> u8 {
 }
 
 fn run(command: Command) -> u8 {
+  // Standard output may be redirected to the input, so it's only written by what checks for that.
+  claim never uses Stdout except [write_output]
+
   {
     match command {
       :compress(options) => compress(options)
