@@ -228,10 +228,11 @@ proofs about blocks leave out the loops that read and write them, which are only
   same details, and the same places in the contents. Finding that folder by its spelling, and
   writing the entries out, are only tested.
 - **cmc changes files only by saving an output, or by `--remove`.** That leaves out what it prints,
-  which goes wherever the shell sends it. A file is saved only after a check of the output. Without
-  `--force`, that save asks the system to replace nothing, unless the check found a stream, such as
-  a pipe. A folder's save never asks to replace anything. What the check finds, and that a save goes
-  to OUTPUT, stays inside it, and writes whole or not at all, are only tested.
+  which goes wherever the shell sends it. A file is saved, or a command writes to standard output,
+  only after a check of the output. Without `--force`, that save asks the system to replace nothing,
+  unless the check found a stream, such as a pipe. A folder's save never asks to replace anything.
+  What the check finds, and that a save goes to OUTPUT, stays inside it, and writes whole or not at
+  all, are only tested.
 - **`compress` removes its input only with `--remove`, and only after a save.** By then it has
   synced a file, given it its name, and asked for that name to be synced. That this file holds the
   whole input, and that exit code 0 means INPUT is gone, are only tested.
@@ -282,8 +283,8 @@ proofs about blocks leave out the loops that read and write them, which are only
   files and links, in test/remove.py. Other tests edit the input, start a second run, and simulate
   kills, power cuts and disk failures, at its file operations. Mount points and sticky folders are
   only tried on a fake disk, and a mount from the same disk isn't tried.
-- **That the input is never written to** is tested for `compress` and `decompress`, with each way of
-  naming it, in test/same_file.py. `list` doesn't check for that: see REVIEWS.md.
+- **That the output is never the input** is tested for each command, with each way of naming either,
+  in test/same_file.py.
 - **That an archive holds one version of each file** is checked on every run, by the file's size and
   time after each read. Tests rewrite a file at each of the run's file operations, and
   test/changes.py does it to real files, standard input and streams.

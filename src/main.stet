@@ -250,8 +250,10 @@ fn decompress(options: Decompress) {
 
 fn list(options: Listing) {
   var input = Input.open(options.input.path())
-  (catalog, _) = archive.open_folder(options.max_memory.size, count => input.read(count))
-  io.with_stdout(write => for item in catalog.items { write(listing.line(item.entry)) })
+  write_output(options.input.path(), input.source(), none, force: false, write => {
+    (catalog, _) = archive.open_folder(options.max_memory.size, count => input.read(count))
+    for item in catalog.items { write(listing.line(item.entry)) }
+  })
 }
 
 fn warn(message: Str) { Log.line("cmc: {system.unquoted_line(message)}") }
