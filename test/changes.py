@@ -76,11 +76,19 @@ def a_file_that_changes_while_it_is_read_fails_the_run():
         os.remove(".out")
 
 
+def a_new_private_file_is_skipped():
+    Path("in/z").write_bytes(NOISE)
+    result = compress_while("in out", lambda: Path("in/new").touch(0o600))
+    assert result == (0, 'cmc: "in/new": skipped, since it appeared during the run\n'), result
+    assert os.stat("out").st_mode & 0o777 == 0o644
+
+
 os.umask(0o022)
 TOP = os.getcwd()
 for number, case in enumerate([
     a_new_version_with_the_old_time_is_not_removed,
     a_file_that_changes_while_it_is_read_fails_the_run,
+    a_new_private_file_is_skipped,
 ]):
     os.makedirs(f"{TOP}/{number}/in")
     os.chdir(f"{TOP}/{number}")
