@@ -132,6 +132,67 @@ test "a change is noticed, whether it's before the file is read or after" with s
   })
 }
 
+type NewKind = file | folder | link | pipe | name_of_old_output
+data Newcomer { kind: NewKind, name: List<u8>, is_reserved: Bool, mode: Mode, is_too_late: Bool }
+
+// Adds it to the folder top, and returns the warning that it should get.
+fn arrive(number: Int, newcomer: Newcomer) -> Text {
+  name = system.decode_file_name(concat([
+    if newcomer.is_reserved { ".partial-tree-" } else { "" },
+    newcomer.name.first_items(9).filter(byte => byte is not 0 | '/'),
+    "{number}",
+  ]))
+  path: Path = "top/{name}"
+  match newcomer.kind {
+    :file => io.save(path, "new")
+    :folder => io.make_folders("{path}/inner")
+    :link => file_details.make_symlink("nowhere", path)
+    :pipe => file_details.make_pipe(path, newcomer.mode)
+    :name_of_old_output => file_details.make_hard_link("out", path)
+  }
+
+  if newcomer.kind is :file | :folder {
+    time = system.FileTime.from_seconds(if newcomer.is_too_late { 9_000_000_000 } else { 0 })
+    file_details.set_times(path, time, time)
+    file_details.chmod(path, newcomer.mode)
+  }
+
+  "cmc: {system.unquoted_line("\"top/{name}\": skipped")}"
+}
+
+test "whatever appears during the run is named, and makes no other difference" (
+  newcomers: List<Newcomer>,
+) with scenarios {
+  scenarios.run(main, autostart: false, files: [("top/file", "one"), ("out", "old")], () => {
+    expect run_command("compress top quiet -m 256K") == CommandResult {}
+    var operation = 0
+    loop {
+      operation += 1
+      (result, seen) = sim.pause_at_file_operation(
+        operation,
+        1m,
+        () => run_command("compress top out -m 256K --force"),
+        _ => {
+          var warnings = List<Text>()
+          if draft_size() == 0 { return none }
+          for number, newcomer in newcomers.first_items(4) {
+            warnings.push(arrive(number, newcomer))
+          }
+
+          some(warnings)
+        },
+      )
+      warnings = (seen else panic("it never had a draft")) else continue
+
+      lines = result.stderr.lines()
+      expect result.exit_code == 0 and lines.all(line => line.contains(": skipped, since"))
+      expect warnings.all(warning => lines.any(line => line.starts_with(warning)))
+      expect bytes_of("out") == bytes_of("quiet") and details_of("out").mode == 0o644
+      break
+    }
+  })
+}
+
 type Count = Int where 1 <= it <= 8
 
 test "a folder's file is refused if it's rewritten partway through, and not before or after" (
