@@ -48,8 +48,7 @@
 - A disk with fixed modes is refused only if it would let in a reader whom the input shuts out.
 - Compressing a folder also fails if an entry changes its kind or its target during the run, becomes
   too private for the archive, or is removed before it's read. A file that's removed after that
-  stays in the archive. Without `--remove`, an entry that appears during the run is named as
-  skipped, and the run succeeds.
+  stays in the archive.
 - Only `compress` watches a file while it's being read. An archive has its checksums.
 - With `--remove`, a run also fails if INPUT is moved or removed, or if a file or a link in it is
   replaced, even by one with the same size and time. A folder that's replaced may be noticed only by

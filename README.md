@@ -59,6 +59,10 @@ code 2. So does anything that couldn't be restored:
 - a time that's 9 billion seconds or more from 1970. All of the years 1685 to 2254 are fine;
 - files that add up to over 2^56 bytes.
 
+Without `--remove`, whatever appears in FOLDER during the run is named as skipped, whatever its mode
+or name, and the run succeeds. It doesn't affect the archive's mode. A new folder's contents are
+named too, if it can be listed. What comes and goes before the run's last look isn't noticed.
+
 A path's length, its depth and the number of entries have no limit. Each entry takes memory beyond
 the tables, which `--max-memory` doesn't count: 200,000 short paths took 90 MB to compress, and
 40 MB to list or restore.

@@ -33,7 +33,7 @@ fn compress_folder(
 
         // This comes before the archive's end, so that a failed run's stream doesn't have one.
         if block.is_empty() {
-          survey.compare(top, Survey.of(top, old_output, options.remove))
+          survey.compare(top, Survey.of(top, old_output, options.remove, archived: survey.catalog))
           if original is some(first) { first.check(top) }
         }
 
@@ -55,11 +55,17 @@ type Survey {
   stamps: Map<Text, Stamp> = Map(),        // For --remove, each entry's, in the catalog's order.
   first_names: Map<Stamp, Text> = Map(),   // For --remove, the first path of each hard-linked file.
   limits: Map<Permissions, Text> = Map(),  // What the archive is narrowed by, and a path for each.
-  skipped: Set<Text> = Set(),              // A message for each pipe, socket and device.
+  skipped: Set<Text> = Set(),              // A message for each entry that's left out.
   problems: List<Text> = [],
 }
 
-fn Survey.of(top: io.Folder, output: unix.Metadata?, removes: Bool) -> Survey {
+// Without --remove, a later survey only names what isn't `archived`, so nothing new can fail it.
+fn Survey.of(
+  top: io.Folder,
+  output: unix.Metadata?,
+  removes: Bool,
+  archived: read Catalog? = none,
+) -> Survey {
   details = file_details.metadata_of(top)
   attributes = attributes_of(details) else fail BadFolder { problems: [about(top, "", bad_time)] }
   var survey = Survey { catalog: Catalog(attributes), removes }
@@ -68,6 +74,11 @@ fn Survey.of(top: io.Folder, output: unix.Metadata?, removes: Bool) -> Survey {
   var waiting = paths_in(top, "").reversed()
   while waiting.pop() is some(path) {
     stop_if_canceled(top.name)
+    if not removes and archived is some(held) and held.find(system.raw_name_bytes(path)) is none {
+      waiting.append(survey.pass_over(top, path).reversed())
+      continue
+    }
+
     waiting.append(survey.visit(top, path, output).reversed()) catch io.Error(failure) {
       survey.problems.push("{failure}")
     }
@@ -89,7 +100,7 @@ fn Survey.visit(edit self, top: io.Folder, path: Str, output: unix.Metadata?) ->
       return []
     }
     else => {
-      @skipped.add(about(top, path, "skipped, since it isn't a file, a folder or a link"))
+      @skipped.add(about(top, path, skipped_as_special))
       return []
     }
   }
@@ -127,6 +138,16 @@ fn Survey.visit(edit self, top: io.Folder, path: Str, output: unix.Metadata?) ->
   if details.kind is :folder { paths_in(top, path) } else { [] }
 }
 
+// Names one entry as skipped, and returns the paths in it if it's a folder that can be listed. It
+// doesn't matter if it can't be looked at, or is gone again.
+fn Survey.pass_over(edit self, top: io.Folder, path: Str) -> List<Text> {
+  kind = file_details.metadata_in(top, path)?.kind catch _ { none }
+  is_special = kind is some(known) and known is not :file | :folder | :link
+  @skipped.add(about(top, path, if is_special { skipped_as_special } else { skipped_as_new }))
+  if kind is not some(:folder) { return [] }
+  paths_in(top, path) catch _ { [] }
+}
+
 // They're sorted by their bytes. Their text sorts differently if it isn't UTF-8.
 fn paths_in(top: io.Folder, path: Str) -> List<Text> {
   names = top.list_names(path).map(name => system.raw_name_bytes(name)).sorted()
@@ -134,6 +155,8 @@ fn paths_in(top: io.Folder, path: Str) -> List<Text> {
   names.map(name => prefix + system.decode_file_name(name))
 }
 
+const skipped_as_special = "skipped, since it isn't a file, a folder or a link"
+const skipped_as_new = "skipped, since it appeared during the run"
 const skips_nothing = "--remove skips nothing"
 const bad_time = "its time is before 1685 or after 2254, so it couldn't be restored"
 
@@ -174,11 +197,8 @@ fn Survey.compare(self, top: io.Folder, later: Survey) {
   }
 
   for item in later.catalog.items {
-    path = system.decode_file_name(item.entry.path)
-    if @catalog.find(item.entry.path) is some(earlier) {
-      if earlier.entry.kind != item.entry.kind { fail top.error(path, :changed) }
-    } else {
-      warn(about(top, path, "skipped, since it appeared during the run"))
+    if @catalog.find(item.entry.path) is some(earlier) and earlier.entry.kind != item.entry.kind {
+      fail top.error(system.decode_file_name(item.entry.path), :changed)
     }
   }
 

@@ -3,8 +3,10 @@
 import itertools
 import os
 import random
+import shutil
 import signal
 import subprocess
+import threading
 import time
 from pathlib import Path
 
@@ -83,12 +85,31 @@ def a_new_private_file_is_skipped():
     assert os.stat("out").st_mode & 0o777 == 0o644
 
 
+def entries_can_come_and_go_while_the_folder_is_looked_at():
+    def churn():
+        while not is_over.is_set():
+            for number in range(50):
+                os.makedirs(f"in/{number}/inner")
+            for number in range(50):
+                shutil.rmtree(f"in/{number}")
+
+    Path("in/z").write_bytes(NOISE)
+    is_over, thread = threading.Event(), threading.Thread(target=churn)
+    try:
+        code, errors = compress_while("in out", thread.start)
+    finally:
+        is_over.set()
+        thread.join()
+    assert code == 0 and all("appeared during the run" in line for line in errors.splitlines())
+
+
 os.umask(0o022)
 TOP = os.getcwd()
 for number, case in enumerate([
     a_new_version_with_the_old_time_is_not_removed,
     a_file_that_changes_while_it_is_read_fails_the_run,
     a_new_private_file_is_skipped,
+    entries_can_come_and_go_while_the_folder_is_looked_at,
 ]):
     os.makedirs(f"{TOP}/{number}/in")
     os.chdir(f"{TOP}/{number}")
