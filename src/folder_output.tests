@@ -210,6 +210,24 @@ test "--only takes just a listed spelling, in a folder's archive" with scenarios
   })
 }
 
+test "a second --only is refused, and a single one still works" with scenarios {
+  files: List<(Str, [u8])> = [("in/a", "first\n"), ("in/sub/b", "second\n")]
+  scenarios.run(main, autostart: false, files: files, () => {
+    expect run_command("compress in in.cmc -m 1M") == CommandResult {}
+    for rest in ["out --only a --only sub", "- --only=a --only a"] {
+      result = run_command("decompress in.cmc {rest}")
+      expect result.exit_code == 2 and result.stderr.contains("--only")
+      expect result.stdout == "" and not io.exists("out")
+    }
+
+    expect run_command("decompress in.cmc out --only sub") == CommandResult {}
+    expect run_command("list in.cmc --max-memory 256K --max-memory 1M")
+      == CommandResult { stdout: "f 6 a\nd 0 sub\nf 7 sub/b\n" }
+    expect run_command("compress out in.cmc -m 1M --force --remove") == CommandResult {}
+    expect run_command("decompress in.cmc - --only=b") == CommandResult { stdout: "second\n" }
+  })
+}
+
 test "one file replaces another only by force, and is narrowed by its archive" with scenarios {
   with_site(() => {
     io.save("old", "replace me")
