@@ -228,6 +228,46 @@ test "a second --only is refused, and a single one still works" with scenarios {
   })
 }
 
+type Picked = file | folder | unlisted
+data OnlyOption { path: Picked, is_joined: Bool, comes_first: Bool }
+
+test "however --only is repeated, it's refused and nothing is written" (
+  first: OnlyOption,
+  second: OnlyOption,
+  more: List<OnlyOption>,
+  is_stream: Bool,
+) with scenarios {
+  var line: Text = if is_stream { "site.cmc -" } else { "site.cmc out" }
+  for option in [first, second] + more.first_items(2) {
+    path = match option.path {
+      :file => "a.txt"
+      :folder => "a"
+      :unlisted => "absent"
+    }
+
+    words = if option.is_joined { "--only={path}" } else { "--only {path}" }
+    line = if option.comes_first { "{words} {line}" } else { "{line} {words}" }
+  }
+
+  with_site(() => {
+    names = io.list_names(".")
+    result = run_command("decompress {line}")
+    expect result.exit_code == 2 and result.stderr.contains("--only")
+    expect result.stdout == "" and io.list_names(".") == names
+  })
+}
+
+test "of any other repeated option, the last counts" with scenarios {
+  with_site(() => {
+    expect run_command("compress site site.cmc -m 1M -f --memory=300K --force").exit_code == 0
+    for command in ["list site.cmc", "decompress site.cmc out"] {
+      expect run_command("{command} --max-memory 1M --max-memory 256K")
+        == refused(1, "the archive needs 300K, which is over --max-memory")
+      expect run_command("{command} --max-memory 256K --max-memory 1M").exit_code == 0
+    }
+  })
+}
+
 test "one file replaces another only by force, and is narrowed by its archive" with scenarios {
   with_site(() => {
     io.save("old", "replace me")
