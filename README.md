@@ -15,9 +15,11 @@ which of them to trust, and an arithmetic coder spends fewer bits on the likelie
 | `-m`, `--memory SIZE` | compress | The size of the tables, from 256K to 64G, and 256M by default. Decompressing takes the same, and finds it in the archive. The program and its buffers take a few MB more. |
 | `-r`, `--report` | compress | Shows each model's contribution, on standard error. |
 | `--max-memory SIZE` | decompress, list | Refuses an archive that needs more. Use it for a stranger's archive. |
-| `--only PATH` | decompress | Restores just that file or folder, spelled as it's listed. If it starts with a dash, write `--only=PATH`. |
+| `--only PATH` | decompress | Restores just that file or folder, spelled as it's listed. If it starts with a dash, write `--only=PATH`. A second `--only` is refused. |
 | `-f`, `--force` | compress, decompress | Replaces a file that exists. A folder never replaces anything. |
 | `--remove` | compress | Removes the input once its archive is saved. |
+
+If any other option is repeated, the last counts.
 
 It exits with 1 if it refuses an archive, 2 for a problem with the arguments or a file, and 102 if
 the tables can't be allocated.

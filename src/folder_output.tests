@@ -1,7 +1,7 @@
 import codec
 import shlex
 import server/scenarios {
-  CommandResult, check_all_or_nothing, main_host, run_command, start_command,
+  CommandResult, check_all_or_nothing, main_host, run_command, start_command, write_file,
 }
 import ./samples { file_entry, folder_entry, link_entry }
 
@@ -254,6 +254,15 @@ test "however --only is repeated, it's refused and nothing is written" (
     result = run_command("decompress {line}")
     expect result.exit_code == 2 and result.stderr.contains("--only")
     expect result.stdout == "" and io.list_names(".") == names
+  })
+}
+
+test "a path that's spelled like --only isn't a second one" with scenarios {
+  with_site(() => {
+    write_file("site/--only", "odd")
+    expect run_command("compress -m 256K -- site --only=packed") == CommandResult {}
+    expect run_command("decompress --only=--only -- --only=packed --only") == CommandResult {}
+    expect bytes_of("--only") == "odd".bytes
   })
 }
 

@@ -301,8 +301,18 @@ fn run(command: Command) -> u8 {
   0
 }
 
+// std/cli keeps the last of a repeated option, and its help would say that a List can be repeated.
+// Once it has accepted the arguments, one that looks like this before `--` can only be the option.
+fn repeats_only(arguments: [Text]) -> Bool {
+  options = arguments[..(arguments.find("--") else arguments.size)]
+  options.count(word => word.cut('=').0 == "--only") > 1
+}
+
 fn main() -> u8 {
   command = cli.read<Command>("cmc") catch e { return cli.report(e) }
+  if repeats_only(Env.args().map(argument => "{argument}")) {
+    return complain(2, "--only can't be given more than once")
+  }
 
   // A run can take minutes, so Ctrl-C is common, and shouldn't leave a half-written file behind.
   (exit_code, received) = sockets.until_signal(stop_signals, 5s, () => run(command))
