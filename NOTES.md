@@ -22,6 +22,7 @@
 15. With `--remove`, exit code 0 means that the archive is saved and INPUT is gone. It never deletes
     a version of a file that the archive doesn't hold, within README.md's limit.
 16. Nobody whom the input shuts out can read the output by having owned the file that it replaced.
+17. An input that nothing changes gets the same archive as from the last release, byte for byte.
 
 ## Other rules
 - A table is full, for a given key, when the key's bucket is. That's 3 entries for a context, and 8
@@ -48,7 +49,7 @@
 - A disk with fixed modes is refused only if it would let in a reader whom the input shuts out.
 - Compressing a folder also fails if an entry changes its kind or its target during the run, becomes
   too private for the archive, or is removed before it's read. A file that's removed after that
-  stays in the archive.
+  stays in the archive, and without `--remove`, so does one that becomes a pipe, socket or device.
 - Only `compress` watches a file while it's being read. An archive has its checksums.
 - With `--remove`, a run also fails if INPUT is moved or removed, or if a file or a link in it is
   replaced, even by one with the same size and time. A folder that's replaced may be noticed only by
@@ -58,7 +59,8 @@
   the link is removed with the rest.
 - `--remove` removes a read-only file, and an empty read-only folder.
 - A file that has a hard link inside FOLDER counts as inside it, as an archive.
-- If a disk won't set a restored time, that's named on standard error, and the restore succeeds.
+- If a disk refuses to set a restored time, that's named on standard error, and the restore
+  succeeds.
 - Without `--remove`, FOLDER itself may be a link to a folder, which is followed.
 - A control character, in a listing, is one of U+0000 to U+001F and U+007F to U+009F. A link's
   target is spelled as a path is.
@@ -71,17 +73,18 @@
   can go on reading it.
 - The input is never replaced by its own output or added to, and only `--remove` removes it. That
   includes a file that standard input or output is redirected to, but a pipe hides its source, and
-  a shell's `>` empties the file before cmc starts.
+  a shell's `>` empties the file before cmc starts. README.md gives the limits for standard error
+  and for a killed run's temporary file.
 - Without `--force`, nothing that has the output's name is replaced, even if it appears during the
   run. That includes a link that leads nowhere, and a file that's named as /dev/stdout or /dev/fd/N.
-- Of two runs with the same new output, the later is refused as busy, unless both have `--force`
-  and write files. Decompressing takes the name once it has read the header, and a folder's names.
+- Decompressing takes its output's name, so that a later run finds it busy, once it has read the
+  header, and a folder's names.
 - Bytes after the end of an archive are refused, so archives can't be joined end to end.
 - If an archive turns out to be damaged, standard output or a pipe has already had the good blocks
   before the damage, and nothing else.
 - A run that's killed outright, or runs out of memory, can leave a hidden temporary file or folder
   beside the output. So can Ctrl-C, if it takes over 5 more seconds to set up the tables, as many GB
-  may, or to remove an unfinished folder. The next run with that output removes it.
+  may, or to remove an unfinished folder.
 - Once `--remove` has begun removing, it ignores Ctrl-C, SIGTERM and SIGHUP.
 - If the disk fails to sync a finished removal, that's named on standard error, and the run
   succeeds.

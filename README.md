@@ -14,7 +14,7 @@ which of them to trust, and an arithmetic coder spends fewer bits on the likelie
 |-|-|-|
 | `-m`, `--memory SIZE` | compress | The size of the tables, from 256K to 64G, and 256M by default. Decompressing takes the same, and finds it in the archive. The program and its buffers take a few MB more. |
 | `-r`, `--report` | compress | Shows each model's contribution, on standard error. |
-| `--max-memory SIZE` | decompress, list | Refuses an archive that needs more. Use it for a stranger's archive. |
+| `--max-memory SIZE` | decompress, list | Refuses an archive whose tables need more. Use it for a stranger's archive, though it doesn't bound a folder's list of entries. |
 | `--only PATH` | decompress | Restores just that file or folder, spelled as it's listed. If it starts with a dash, write `--only=PATH`. A second `--only` is refused. |
 | `-f`, `--force` | compress, decompress | Replaces a file that exists. A folder never replaces anything. |
 | `--remove` | compress | Removes the input once its archive is saved. |
@@ -40,7 +40,7 @@ input, and for a file in a folder, and it includes a growing log. Nothing is sav
 gets no complete archive. A pipe isn't watched.
 
 A file is being read from its first read to its last, and the compressing of its last block comes
-after that. A change before or after doesn't fail the run, unless it's to the size of a folder's
+after that. An edit before or after doesn't fail the run, unless it changes the size of a folder's
 file, or there's `--remove`. An edit that keeps both the size and the time isn't noticed, and nor is
 a program that has paused halfway through rewriting the file.
 
@@ -63,11 +63,15 @@ code 2. So does anything that couldn't be restored:
 
 Without `--remove`, whatever appears in FOLDER during the run is named as skipped, whatever its mode
 or name, and the run succeeds. It doesn't affect the archive's mode. A new folder's contents are
-named too, if it can be listed. What comes and goes before the run's last look isn't noticed.
+named too, if it can be listed. What comes and goes before the run's last look isn't noticed. An
+entry that turns into a pipe, a socket or a device once it's been read is named as skipped too, but
+the archive has it as it was.
 
 A path's length, its depth and the number of entries have no limit. Each entry takes memory beyond
 the tables, which `--max-memory` doesn't count: 200,000 short paths took 90 MB to compress, and
-40 MB to list or restore.
+40 MB to list or restore. A forged archive of 27K took 62 MB to list. Compressing is also far slower
+once paths pass 4,096 bytes: 2,000 nested folders took 10 seconds, and 2,100 took 207, or 516 with
+`--remove`.
 
 `list ARCHIVE` prints `f SIZE PATH`, `d 0 PATH` or `l 0 PATH -> TARGET` for each entry. Each
 folder's names come in byte order, and its contents directly follow it. Each byte of a control
@@ -77,7 +81,8 @@ about 20,000 entries a second.
 `decompress ARCHIVE OUTPUT` makes OUTPUT that folder, whole or not at all, and nothing may have that
 name already. Modes and times come back whatever the umask, as far as the disk can store them, but a
 folder's owner always gets full rights. Links come back wherever they point, so look at a stranger's
-before you follow them.
+before you follow them. A time that the disk can't store is changed without a word, as one before
+1901 is on ext4.
 
 `--only` has to decode the files before the ones that it gives. It and `list` stop reading once they
 have what they give, so they don't notice damage in later blocks. A full restore refuses any damage.
@@ -87,6 +92,11 @@ have what they give, so they don't notice damage in later blocks. A full restore
 with everything in it. Exit code 0 means that the archive is saved and INPUT is gone. Links below a
 folder are removed and never followed, and a file's hard links outside INPUT stay.
 
+What an archive doesn't hold is lost for good, with no warning: a single file's mode and time, and
+any owner, set-ID bit, extended attribute or hard link. The archive isn't read back before INPUT
+goes, so damage to the temporary file isn't noticed, and nor is another run with `--force` that
+saves over the same OUTPUT.
+
 These are refused with exit code 2, before any compressing:
 - an INPUT that's `-`, a symbolic link, or anything else but a regular file or a folder;
 - an OUTPUT that's `-`, a pipe, a device or a name such as /dev/fd/3;
@@ -94,7 +104,7 @@ These are refused with exit code 2, before any compressing:
 - an INPUT that couldn't all be removed: one that ends in `.` or `..`, or that is or holds a mount
   point, an immutable or append-only file, something in a read-only folder, or someone else's entry
   in their sticky folder. A folder that has one of those two flags and holds no file may only be
-  found out during the removal.
+  found out during the removal. `in/./` is taken to mean `in`.
 
 An entry that appears during the run, or a file that's replaced or edited, is named and fails it
 with exit code 2, even if the file's size and modification time are as they were. So does a change
@@ -119,7 +129,8 @@ or would stop the removal, and nor is an entry that comes and goes between two c
 **If the run fails,** INPUT and OUTPUT are as they were, unless the archive had been saved by then.
 In that case it stays. INPUT is renamed to `.partial-tree-of-NAME` for its removal, and gets its
 name back if that fails before anything is gone. A failure after that, a kill or a power cut can
-leave the rest under the hidden name, for you to look at and delete.
+leave the rest under the hidden name, for you to look at and delete. Until then the folder around it
+can't be compressed, and the message calls it an unfinished restore.
 
 An INPUT that can't be renamed is removed where it is. That's so if its name is over 238 bytes, if
 the hidden name is taken, or if the disk won't do it. Then a part of a folder can be left under its
@@ -130,11 +141,25 @@ can't be synced, nor can any on some disks, so there a power cut soon after the 
 archive's name. `--remove` took 148 MB for 200,000 short paths.
 
 ## How far back a repeat is found
-A repeat of 1,000 bytes is found up to about a thirtieth of the memory back, which is 8M with the
-default 256M, and 500K with 16M. It's mostly missed beyond a twentieth. A repeat of 100 bytes is
-found up to about a fiftieth back, and one of a MB up to about a sixteenth. That was measured on
-noise, which fills the match index fastest. Repetitive data can reach further, but never beyond a
-sixth of the memory, or 2G.
+In noise with no other repeats, a repeat of 1,000 bytes is found up to about a thirtieth of the
+memory back, which is 8M with the default 256M, and 500K with 16M. It's mostly missed beyond a
+twentieth. A repeat of 100 bytes is found up to about a fiftieth back, and one of a MB up to about a
+sixteenth. Nothing is found beyond a sixth of the memory, or 2G.
+
+No distance is promised for other data. Once a file has had other repeats, the reach can be much
+shorter. With 16M, a repeat of 1,000 bytes from 200,000 back saved nothing after 3 MB of doubled
+noise, and about 40% of its size after 3 MB of Go source.
+
+## Runs that share an output
+Of two runs with the same new output, the later is refused as busy, unless both have `--force` and
+write files. But a run that writes a file isn't refused while a folder is being restored to that
+name. It's the restore that fails then, at its end.
+
+A killed run can leave a hidden temporary file or folder beside its output. The next run with that
+output removes it, though only a folder's restore removes a folder. That's so even if the leftover
+is the next run's INPUT, so copy it before you try to rescue anything from it.
+
+Standard error isn't checked against the input, so `2>> INPUT` adds any messages to it.
 
 ## Who can read the output
 A new output starts from the usual mode, and a replaced one from the mode that it had. If the input
@@ -142,12 +167,14 @@ is a regular file, named or redirected to standard input, the output then loses 
 or write that the input withholds from its group or from others. If the two files' groups differ,
 the output's group and others keep only the rights that the input gives to both. So a file with mode
 600 has an archive with mode 600, and so has what's restored from that. The temporary file is no
-more open while it holds data. A stream's mode is never changed.
+more open while it holds data. A stream's mode is never changed. The folders above INPUT don't
+count, so a file of mode 644 in a private folder gets an archive of mode 644.
 
 A folder's archive is narrowed in that way by every file and folder in it, and whoever can't enter
 one of those folders gets no rights. What's restored from it starts from its recorded mode, and only
 OUTPUT itself is narrowed. Whoever can't read the archive can't enter OUTPUT, even while it's
-unfinished.
+unfinished. A file from `--only` starts from its recorded mode even if it replaces a more private
+one.
 
 A replaced output keeps its old owner only if everyone may read all of the input, or the input is a
 pipe, or a single file or device of that same owner. Otherwise it belongs to whoever ran the
@@ -156,7 +183,7 @@ its narrowed mode, but not its access list or extended attributes, and a device 
 a file does. No data goes into a file that the old owner has had.
 
 A disk with fixed modes, such as FAT, is refused only if it would let in a reader whom the input
-shuts out. Access lists aren't compared.
+shuts out. Access lists aren't compared, and one that a replaced file keeps may let in others.
 
 ## Older archives
 cmc writes version 2 of its format for a file, and version 3 for a folder. In both, each block

@@ -1,4 +1,7 @@
 # Reviews
+Each review is of the commit that it names. Bugs 1, 2 and 4 have been fixed since, and so have the
+file that's rewritten during a run and the owner that `--force` keeps. The owner has settled that
+the other points need no change, and README.md gives their limits.
 
 ## 2027-01-07, at bf22a8d
 Tried on the built program, on ext4 and tmpfs:
