@@ -138,7 +138,7 @@ own name, so don't compress that over the archive with `--force`.
 
 The archive and its name are synced before the removal begins. But a folder that you can't list
 can't be synced, nor can any on some disks, so there a power cut soon after the run could undo the
-archive's name. `--remove` took 148 MB for 200,000 short paths.
+archive's name. `--remove` took 161 MB for 200,000 short paths.
 
 ## How far back a repeat is found
 In noise with no other repeats, a repeat of 1,000 bytes is found up to about a thirtieth of the
