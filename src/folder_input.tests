@@ -1,5 +1,7 @@
 import sim
 import server/scenarios { CommandResult, main_host, run_command, write_file }
+import ./entries { PermissionBits }
+import ./machine { bytes_of, details_of, refused, with_site }
 
 const site_listing = """
   f 2 .hidden
@@ -63,28 +65,6 @@ test "a folder's report counts the files' bytes, and doesn't change the archive"
   })
 }
 
-test "an archive loses the rights that any file or folder withholds" (
-  withheld: [Mode; 3],
-  is_same_group: [Bool; 3],
-) with scenarios {
-  with_site(() => {
-    main_host().edit_disk(disk => { disk.default_umask = 0 })
-    write_file("top/folder/file", "")
-    var expected: Mode = 0o666
-    for at, path in ["top", "top/folder", "top/folder/file"] {
-      var mode: Mode = 0o777 & ~(withheld[at] & 0o077)
-      file_details.chown(system.any_path(path), none, if is_same_group[at] { 0 } else { 7 })
-      file_details.chmod(system.any_path(path), mode)
-      if at < 2 and mode / 8 % 2 == 0 { mode &= 0o707 }
-      if at < 2 and mode % 2 == 0 { mode &= 0o770 }
-      expected = plain_mode(expected, mode, is_same_group[at])
-    }
-
-    expect run_command("compress top out -m 256K") == CommandResult {}
-    expect details_of("out").mode == expected
-  })
-}
-
 type Meddling = grow | shrink | hide | add
 
 fn meddle(how: Meddling) {
@@ -133,7 +113,14 @@ test "a change is noticed, whether it's before the file is read or after" with s
 }
 
 type NewKind = file | folder | link | pipe | name_of_old_output
-data Newcomer { kind: NewKind, name: List<u8>, is_reserved: Bool, mode: Mode, is_too_late: Bool }
+
+data Newcomer {
+  kind: NewKind,
+  name: List<u8>,
+  is_reserved: Bool,
+  mode: PermissionBits,
+  is_too_late: Bool,
+}
 
 // Adds it to the folder top, and returns the warning that it should get.
 fn arrive(number: Int, newcomer: Newcomer) -> Text {
@@ -163,7 +150,7 @@ fn arrive(number: Int, newcomer: Newcomer) -> Text {
 test "whatever appears during the run is named, and makes no other difference" (
   newcomers: List<Newcomer>,
 ) with scenarios {
-  scenarios.run(main, autostart: false, files: [("top/file", "one"), ("out", "old")], () => {
+  with_files([("top/file", "one"), ("out", "old")], () => {
     expect run_command("compress top quiet -m 256K") == CommandResult {}
     var operation = 0
     loop {

@@ -3,6 +3,8 @@ import shlex
 import server/scenarios {
   CommandResult, check_all_or_nothing, main_host, run_command, start_command, write_file,
 }
+import ./entries { PermissionBits }
+import ./machine { bytes_of, details_of, forged, give, refused, with_site, with_tool }
 import ./samples { file_entry, folder_entry, link_entry }
 
 // Describes all that an archive keeps of a folder.
@@ -24,7 +26,7 @@ fn tree_of(name: Str) -> List<Text> {
 }
 
 type Growth = file(List<u8>) | link(List<u8>) | folder | leave
-data Shoot { name: List<u8>, growth: Growth, mode: Mode, modified: i32 }
+data Shoot { name: List<u8>, growth: Growth, mode: PermissionBits, modified: i32 }
 
 fn grow_tree(shoots: [Shoot]) {
   top = io.Folder.open_or_create("tree")
@@ -88,7 +90,7 @@ fn check_listed(entry: io.WalkEntry, lines: [Text]) {
 }
 
 test "any folder comes back, whatever the umask" (shoots: List<Shoot>, umask: u8) with scenarios {
-  scenarios.run(main, autostart: false, () => {
+  with_files([], () => {
     grow_tree(shoots.first_items(8))
     main_host().edit_disk(disk => { disk.default_umask = Int(umask) & 0o077 })
     expect run_command("compress tree tree.cmc -m 256K") == CommandResult {}
@@ -133,7 +135,7 @@ test "a damaged archive leaves nothing behind" with scenarios {
 test "whatever fails, a folder's output is whole or isn't there" with scenarios {
   command =
     each("compress top out -m 256K", "decompress top.cmc out", "decompress top.cmc out --only a/b")
-  scenarios.run(main, autostart: false, files: [("top/a/b", "text")], () => {
+  with_files([("top/a/b", "text")], () => {
     file_details.chmod("top/a/b", 0o444)
     expect run_command("compress top top.cmc -m 256K") == CommandResult {}
     check_all_or_nothing(command)
@@ -212,7 +214,7 @@ test "--only takes just a listed spelling, in a folder's archive" with scenarios
 
 test "a second --only is refused, and a single one still works" with scenarios {
   files: List<(Str, [u8])> = [("in/a", "first\n"), ("in/sub/b", "second\n")]
-  scenarios.run(main, autostart: false, files: files, () => {
+  with_files(files, () => {
     expect run_command("compress in in.cmc -m 1M") == CommandResult {}
     for rest in ["out --only a --only sub", "- --only=a --only a"] {
       result = run_command("decompress in.cmc {rest}")
@@ -347,7 +349,7 @@ test "a time comes back, or else is refused when it's compressed" with scenarios
 }
 
 test "of two restores to one name, only one succeeds" with scenarios {
-  scenarios.run(main, autostart: false, files: [("top/a/b", "text")], () => {
+  with_files([("top/a/b", "text")], () => {
     expect run_command("compress top top.cmc -m 256K") == CommandResult {}
     scenarios.check_concurrent("decompress top.cmc out", "decompress top.cmc out --only a")
   })

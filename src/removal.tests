@@ -1,5 +1,6 @@
 import sim
 import server/scenarios { CommandResult, main_host, read_file, run_command, write_file }
+import ./machine { bytes_of, poem, refused, with_site, with_tool }
 
 const saved_but_kept = "cmc: the archive is saved, but --remove couldn't remove the input\n"
 
@@ -332,7 +333,7 @@ test "an obstacle that comes during the run fails it before the archive is saved
 
 // Runs a test's commands on a machine that has the folder top, and top.cmc.
 fn with_top(scene: fn()) {
-  scenarios.run(main, autostart: false, files: [("top/a/file", "one"), ("top/z", "two")], () => {
+  with_files([("top/a/file", "one"), ("top/z", "two")], () => {
     expect run_command("compress top top.cmc -m 256K") == CommandResult {}
     expect run_command("compress top/z z.cmc -m 256K") == CommandResult {}
     scene()
