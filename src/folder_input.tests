@@ -1,7 +1,7 @@
-import sim
-import server/scenarios { CommandResult, main_host, run_command, write_file }
+import server/scenarios { CommandResult, run_command, write_file }
 import ./entries { PermissionBits }
-import ./machine { bytes_of, details_of, refused, with_site }
+import ./machine { bytes_of, details_of, draft_size, drafts, refused, with_site }
+import ./meddling { Edit, make_edit, when_due }
 
 const site_listing = """
   f 2 .hidden
@@ -65,50 +65,26 @@ test "a folder's report counts the files' bytes, and doesn't change the archive"
   })
 }
 
-type Meddling = grow | shrink | hide | add
-
-fn meddle(how: Meddling) {
-  match how {
-    :grow => write_file("top/file", "four")
-    :shrink => write_file("top/file", "to")
-    :hide => file_details.chmod("top/file", 0o600)
-    :add => write_file("top/new", "")
-  }
-}
-
 test "a change is noticed, whether it's before the file is read or after" with scenarios {
-  (how, written) = (each(Meddling.all), each("CMC", "one"))
+  how: Edit = each(:backdate("four"), :backdate("to"), :make_private, :add_beside(""))
+  written = each("CMC", "one")
   with_site(() => {
-    // The change comes at the first file operation after the draft has those bytes.
-    var operation = 0
-    loop {
-      operation += 1
-      io.remove("out")
-      write_file("top/file", "one")
-      (result, is_changed) = sim.pause_at_file_operation(
-        operation,
-        1m,
-        () => run_command("compress top out -m 256K"),
-        _ => {
-          is_due = io.list_names(".")
-            .any(name => name.starts_with(".") and bytes_of(name).contains(written))
-          if is_due { meddle(how) }
-          is_due
-        },
-      )
-      expect is_changed is not none
-      if is_changed == false { continue }
-
-      expect io.exists("out") == (how is :add)
-      expect result
-        == if how is :add {
-          refused(0, "\"top/new\": skipped, since it appeared during the run")
-        } else {
-          refused(2, "{io.error("top/file", :changed)}")
-        }
-
-      break
-    }
+    (result, _) = when_due(
+      "compress top out -m 256K",
+      prepare: () => {
+        io.remove("out")
+        write_file("top/file", "one")
+      },
+      is_due: () => drafts().any(name => bytes_of(name).contains(written)),
+      meddle: () => make_edit(how, "top/file"),
+    )
+    expect io.exists("out") == (how is :add_beside(_))
+    expect result
+      == if how is :add_beside(_) {
+        refused(0, "\"top/file2\": skipped, since it appeared during the run")
+      } else {
+        refused(2, "{io.error("top/file", :changed)}")
+      }
   })
 }
 
@@ -152,31 +128,21 @@ test "whatever appears during the run is named, and makes no other difference" (
 ) with scenarios {
   with_files([("top/file", "one"), ("out", "old")], () => {
     expect run_command("compress top quiet -m 256K") == CommandResult {}
-    var operation = 0
-    loop {
-      operation += 1
-      (result, seen) = sim.pause_at_file_operation(
-        operation,
-        1m,
-        () => run_command("compress top out -m 256K --force"),
-        _ => {
-          var warnings = List<Text>()
-          if draft_size() == 0 { return none }
-          for number, newcomer in newcomers.first_items(4) {
-            warnings.push(arrive(number, newcomer))
-          }
+    (result, warnings) = when_due(
+      "compress top out -m 256K --force",
+      prepare: () => {},
+      is_due: () => draft_size() > 0,
+      meddle: () => {
+        var expected = List<Text>()
+        for number, newcomer in newcomers.first_items(4) { expected.push(arrive(number, newcomer)) }
+        expected
+      },
+    )
 
-          some(warnings)
-        },
-      )
-      warnings = (seen else panic("it never had a draft")) else continue
-
-      lines = result.stderr.lines()
-      expect result.exit_code == 0 and lines.all(line => line.contains(": skipped, since"))
-      expect warnings.all(warning => lines.any(line => line.starts_with(warning)))
-      expect bytes_of("out") == bytes_of("quiet") and details_of("out").mode == 0o644
-      break
-    }
+    lines = result.stderr.lines()
+    expect result.exit_code == 0 and lines.all(line => line.contains(": skipped, since"))
+    expect warnings.all(warning => lines.any(line => line.starts_with(warning)))
+    expect bytes_of("out") == bytes_of("quiet") and details_of("out").mode == 0o644
   })
 }
 
@@ -193,7 +159,7 @@ test "a folder's file is refused if it's rewritten partway through, and not befo
   var contents = Contents {}, done = 0
   for _ in 1..reads_before { done += contents.read(top, survey, count).size }
 
-  overwrite("top/1", "b".repeat(sizes[1]))
+  make_edit(:overwrite("b".repeat(sizes[1])), "top/1")
   if sizes[0] < done < sizes[0] + sizes[1] {
     expect contents.read(top, survey, 24) fails io.Error { reason: :changed, .. }
   } else {

@@ -4,7 +4,7 @@ import server/scenarios {
   CommandResult, check_all_or_nothing, main_host, run_command, start_command, write_file,
 }
 import ./entries { PermissionBits }
-import ./machine { bytes_of, details_of, forged, give, refused, with_site, with_tool }
+import ./machine { bytes_of, details_of, drafts, forged, give, refused, with_site, with_tool }
 import ./samples { file_entry, folder_entry, link_entry }
 
 // Describes all that an archive keeps of a folder.
@@ -326,7 +326,7 @@ test "a file that its owner can't read doesn't block the run after a kill" with 
     _ = tasks.sleep(1s)
     stalled.signal(:kill)
     _ = stalled.wait_for_exit(1m)
-    expect io.list_names(".").any(name => name.starts_with(".out"))
+    expect drafts().any(name => name.starts_with(".out"))
     expect run_command("decompress - out --only a", input: packed) == CommandResult {}
     expect details_of("out").mode == 0
   })

@@ -1,5 +1,6 @@
 // Helpers for the tests that run the real main on a simulated machine.
 import file_details
+import io
 import unix
 import server/scenarios { CommandResult, read_file_bytes, run_command }
 import ./archive
@@ -40,6 +41,12 @@ pub fn bytes_of(name: Str) -> List<u8> { read_file_bytes(name) else panic("{name
 pub fn details_of(name: Str) -> unix.Metadata {
   file_details.metadata("./{name}", follow: false) else panic("{name} is missing")
 }
+
+// The hidden names in the working folder, which are those of the temporary files.
+pub fn drafts() -> List<Text> { io.list_names(".").filter(name => name.starts_with(".")) }
+
+// How much has been written to them.
+pub fn draft_size() -> Int { drafts().sum(name => details_of(name).size) }
 
 pub fn refused(exit_code: Int, message: Str) -> CommandResult {
   CommandResult { exit_code, stderr: "cmc: {message}\n" }

@@ -1,8 +1,8 @@
 // Tests the commands and their options.
 import codec
-import sim
 import server/scenarios { CommandResult, read_file, run_command, write_file }
-import ./machine { bytes_of, details_of, forged, poem, refused, with_tool }
+import ./machine { bytes_of, draft_size, forged, poem, refused, with_tool }
+import ./meddling { at_each_operation, make_edit }
 import ./models { Model }
 import ./samples { file_entry, folder_entry, link_entry }
 
@@ -128,19 +128,6 @@ test "a listing needs only the catalog, and takes a dash and a limit on memory" 
   })
 }
 
-// Writes over a file in place, a second after whatever came before.
-fn overwrite(path: Path, contents: [u8]) {
-  _ = tasks.sleep(1s)
-  file = io.open_to_write(path)
-  file.write_at(0, contents)
-  file.resize(contents.size)
-}
-
-// How much has been written to the temporary file for `out`.
-fn draft_size() -> Int {
-  io.list_names(".").filter(name => name.starts_with(".out")).sum(name => details_of(name).size)
-}
-
 test "whenever a file is rewritten, the archive holds one version, or the run fails"
     with scenarios {
   (input, only) = each(("top/file", ""), ("top", " --only file"))
@@ -148,33 +135,32 @@ test "whenever a file is rewritten, the archive holds one version, or the run fa
   // A file of this size takes more than one read.
   (first, second) = ("a".repeat(4200), "b".repeat(each(4150, 4200, 4250)))
   with_tool(() => {
-    var operation = 0, failed_at = Set<Int>()
-    loop {
-      operation += 1
-      io.remove("out")
-      write_file("top/file", first)
+    var failed_at = Set<Int>()
+    _ = at_each_operation(
+      "compress {input} out -m 256K",
+      prepare: () => {
+        io.remove("out")
+        write_file("top/file", first)
 
-      // So that the catalog takes the same bytes each time.
-      time = system.FileTime.from_seconds(0)
-      for path in ["top", "top/file"] { file_details.set_times(system.any_path(path), time, time) }
-      (result, written) = sim.pause_at_file_operation(
-        operation,
-        1m,
-        () => run_command("compress {input} out -m 256K"),
-        _ => {
-          overwrite("top/file", second)
-          draft_size()
-        },
-      )
-      size = written else break
-
-      if result == CommandResult {} {
-        expect [first[..], second[..]].has(run_command("decompress out -{only}").stdout)
-      } else {
-        expect result == refused(2, "{io.error("top/file", :changed)}") and not io.exists("out")
-        failed_at.add(size)
-      }
-    }
+        // So that the catalog takes the same bytes each time.
+        time = system.FileTime.from_seconds(0)
+        for path in ["top", "top/file"] {
+          file_details.set_times(system.any_path(path), time, time)
+        }
+      },
+      meddle: () => {
+        make_edit(:overwrite(second), "top/file")
+        some(draft_size())
+      },
+      check: (result, size) => {
+        if result == CommandResult {} {
+          expect [first[..], second[..]].has(run_command("decompress out -{only}").stdout)
+        } else {
+          expect result == refused(2, "{io.error("top/file", :changed)}") and not io.exists("out")
+          failed_at.add(size)
+        }
+      },
+    )
 
     // The file is read between two writes of the archive, and only a change then fails the run. But
     // a folder's file has to keep its size throughout.

@@ -1,10 +1,10 @@
-import sim
 import server/scenarios {
   CommandResult, check_all_or_nothing, check_concurrent, read_file, read_file_bytes, run_command,
   start_command, write_file,
 }
 import ./entries { PermissionBits }
 import ./machine { bytes_of, give, poem, refused, with_tool }
+import ./meddling { run_paused }
 
 test "a bad archive leaves the output as it was" with scenarios {
   with_tool(() => {
@@ -94,8 +94,7 @@ test "whenever another program takes the output's name, its file is kept" with s
     each(("compress poem out -m 256K", "poem.cmc"), ("decompress poem.cmc out", "poem"))
   operation = each(1..=25)
   with_tool(() => {
-    (result, was_taken) =
-      sim.pause_at_file_operation(operation, 1m, () => run_command(command), _ => take_name("out"))
+    (result, was_taken) = run_paused(command, operation, () => take_name("out"))
     if operation == 25 { expect was_taken is none }  // So no operation was left out.
 
     if was_taken == true {

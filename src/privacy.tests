@@ -1,13 +1,13 @@
 // These run the whole program, to see who can read its output.
 import file_details
 import io
-import sim
 import system
 import server/scenarios {
   CommandResult, check_all_or_nothing, main_host, read_file, run_command, write_file,
 }
 import ./entries { PermissionBits }
-import ./machine { details_of, give, poem, refused, with_site, with_tool }
+import ./machine { details_of, drafts, give, poem, refused, with_site, with_tool }
+import ./meddling { at_each_operation }
 
 // The plain version goes through the rights to read and write one at a time.
 fn plain_mode(usual: PermissionBits, input: PermissionBits, is_same_group: Bool) -> Int {
@@ -137,10 +137,9 @@ test "a device's output loses its owner and its readers, unless the device is pu
   })
 }
 
-// Plays a user who opens each hidden file that they own or may read.
+// Plays a user who opens each temporary file that they own or may read.
 fn open_drafts(user: Int) -> List<io.File> {
-  io.list_names(".")
-    .filter(name => name.starts_with("."))
+  drafts()
     .filter(name => details_of(name).user == user or details_of(name).mode & 0o044 != 0)
     .map(name => io.open("./{name}"))
 }
@@ -150,19 +149,20 @@ test "whenever a replaced file's owner opens the temporary file, they get nothin
   with_tool(() => {
     for name in ["poem", "poem.cmc"] { give(name, 0o600, 0) }
 
-    var operation = 0
-    loop {
-      operation += 1
-      write_file("old", "replace me")
-      give("old", 0o666, 5)
-      file_details.chown("old", 5, none)
-      (result, opened) =
-        sim.pause_at_file_operation(operation, 1m, () => run_command(command), _ => open_drafts(5))
-      expect result == CommandResult {} and details_of("old").user == 0
-      expect (opened else break).all(file => file.size() == 0)
-    }
-
-    expect io.list_names(".").all(name => not name.starts_with("."))
+    last = at_each_operation(
+      command,
+      prepare: () => {
+        write_file("old", "replace me")
+        give("old", 0o666, 5)
+        file_details.chown("old", 5, none)
+      },
+      meddle: () => some(open_drafts(5)),
+      check: (result, opened) => {
+        expect result == CommandResult {} and details_of("old").user == 0
+        expect opened.all(file => file.size() == 0)
+      },
+    )
+    expect last == CommandResult {} and details_of("old").user == 0 and drafts().is_empty()
   })
 }
 
@@ -175,35 +175,27 @@ test "whatever fails, someone else's file is as it was, or is wholly replaced" w
   })
 }
 
-// The modes of the hidden files that hold any data.
-fn temporary_modes() -> List<Int> {
-  hidden = io.list_names(".").filter(name => name.starts_with("."))
-  hidden.map(name => details_of(name)).filter(file => file.size > 0).map(file => file.mode)
-}
-
 test "a temporary file is private whenever it holds data" with scenarios {
   command = each("compress poem new -m 256K", "decompress poem.cmc old --force")
   with_tool(() => {
     // They're only for their own group, which isn't the output's.
     for name in ["poem", "poem.cmc"] { give(name, 0o640, 7) }
 
-    var modes = List<Int>(), operation = 0
-    loop {
-      operation += 1
-      io.remove("new")
-      write_file("old", "replace me")
-      give("old", 0o666, 0)
-      (result, seen) = sim.pause_at_file_operation(
-        operation,
-        1m,
-        () => run_command(command),
-        _ => temporary_modes(),
-      )
-      expect result == CommandResult {}
-      modes.append(seen else break)
-    }
-
-    expect not modes.is_empty() and modes.all(mode => mode == 0o600)
+    var modes = List<Int>()
+    last = at_each_operation(
+      command,
+      prepare: () => {
+        io.remove("new")
+        write_file("old", "replace me")
+        give("old", 0o666, 0)
+      },
+      meddle: () => some(drafts().map(name => details_of(name))),
+      check: (result, seen) => {
+        expect result == CommandResult {}
+        modes.append(seen.filter(file => file.size > 0).map(file => file.mode))
+      },
+    )
+    expect last == CommandResult {} and not modes.is_empty() and modes.all(mode => mode == 0o600)
   })
 }
 

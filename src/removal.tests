@@ -1,6 +1,6 @@
-import sim
 import server/scenarios { CommandResult, main_host, read_file, run_command, write_file }
-import ./machine { bytes_of, poem, refused, with_site, with_tool }
+import ./machine { bytes_of, drafts, poem, refused, with_site, with_tool }
+import ./meddling { Edit, at_each_operation, make_edit, run_paused, when_due }
 
 const saved_but_kept = "cmc: the archive is saved, but --remove couldn't remove the input\n"
 
@@ -60,80 +60,61 @@ test "only compress takes --remove" with scenarios {
   })
 }
 
-// What another program may do to a file that holds "one".
-type Edit = append | rewrite | lookalike | backdated
+// For a file that holds "one". Each differs in at most one of the size, the time and the identity.
+const slight_edits: List<Edit> = [
+  :backdate("onetwo"),
+  :nudge("two"),
+  :replace("two"),
+  :backdate("two"),
+]
 
-fn make_edit(how: Edit, path: Path) {
-  _ = tasks.sleep(1s)  // So that the disk's clock has moved on.
-  before = file_details.metadata(path, follow: false) else panic("it's missing")
-  var modified = copy before.modified
-  match how {
-    :append => io.open_to_write(path).write_at(3, "two")
-    :rewrite => {
-      io.open_to_write(path).write_at(0, "two")
-      modified.subsecond_nanos ^= 1
-    }
-    :lookalike => io.save(path, "two")
-    :backdated => io.open_to_write(path).write_at(0, "two")
-  }
-
-  // So that each edit differs in at most one of the size, the time and the identity.
-  file_details.set_times(path, modified, before.accessed)
-}
-
-// Where a program that has it open would still reach it.
-fn current_path(path: Str) -> Path? {
+// Edits a file wherever a program that has it open would still reach it. Returns none if it's gone.
+fn edit_if_there(how: Edit, path: Str) -> Edit? {
   name =
     try [copy path, ".partial-tree-of-{path}"].first_where(name => io.exists(system.any_path(name)))
-  system.any_path(name)
+  make_edit(how, system.any_path(name))
+  how
 }
 
 test "a file that's edited before its last check is kept, and fails the run" with scenarios {
-  how = each(Edit.all)
+  how = each(slight_edits)
   with_tool(() => {
-    var operation = 0, missed = 0, early = 0
-    loop {
-      operation += 1
-      write_file("file", "one")
-      write_file("out", "old")
-      (result, was_edited) = sim.pause_at_file_operation(
-        operation,
-        1m,
-        () => run_command("compress file out -m 256K -f --remove"),
-        _ => {
-          make_edit(how, current_path("file") else return false)
-          true
-        },
-      )
-      if was_edited != true { break }
+    var missed = 0, early = 0
+    _ = at_each_operation(
+      "compress file out -m 256K -f --remove",
+      prepare: () => {
+        write_file("file", "one")
+        write_file("out", "old")
+      },
+      meddle: () => edit_if_there(how, "file"),
+      check: (result, _) => {
+        changed = refused(2, "{io.error("file", :changed)}")
+        if result == CommandResult {} {
+          expect not io.exists("file")
+          if not run_command("decompress out -").stdout.ends_with("two") { missed += 1 }
+        } else if read_file("out") == "old" {
+          early += 1
+          expect result == changed and bytes_of("file").ends_with("two")
+        } else {
+          expect result == CommandResult { ..changed, stderr: changed.stderr + saved_but_kept }
+          expect bytes_of("file").ends_with("two")
+        }
+      },
+    )
 
-      changed = refused(2, "{io.error("file", :changed)}")
-      if result == CommandResult {} {
-        expect not io.exists("file")
-        if not run_command("decompress out -").stdout.ends_with("two") { missed += 1 }
-      } else if read_file("out") == "old" {
-        early += 1
-        expect result == changed and bytes_of("file").ends_with("two")
-      } else {
-        expect result == CommandResult { ..changed, stderr: changed.stderr + saved_but_kept }
-        expect bytes_of("file").ends_with("two")
-      }
-    }
-
-    // One that's missed comes between the last check and the removal itself. A backdated one can
-    // also pass for the run's own renaming of the file, just before that or just after.
-    expect missed == (if how is :backdated { 3 } else { 1 }) and early > 0
+    // One that's missed comes between the last check and the removal itself. One that keeps the
+    // size and the time can also pass for the run's own renaming of the file, just before or after.
+    expect missed == (if how == :backdate("two") { 3 } else { 1 }) and early > 0
   })
 }
 
 test "an output that turns into a device after the first check is still refused" with scenarios {
   operation = each(1..=12)
   with_tool(() => {
-    (result, _) = sim.pause_at_file_operation(
+    (result, _) = run_paused(
+      "compress poem out -m 256K --remove",
       operation,
-      1m,
-      () => run_command("compress poem out -m 256K --remove"),
-      _ => file_details.make_symlink("/dev/null", "out"),
+      () => file_details.make_symlink("/dev/null", "out"),
     )
     expect result.exit_code == 2 and read_file("poem") == poem
   })
@@ -172,87 +153,70 @@ fn is_on_disk(text: Str) -> Bool {
   main_host().edit_disk(disk => disk.files.any((_, bytes) => bytes.contains(text)))
 }
 
+fn clear_disk() {
+  for name in io.list_names(".") { io.remove_tree("./{name}") }
+}
+
 test "whenever a folder's file is edited or added, that's archived or kept" with scenarios {
-  how: Edit? = each(none, Edit.append, Edit.rewrite, Edit.lookalike, Edit.backdated)
+  how = each(slight_edits + [Edit.add_beside("two")])
   with_tool(() => {
-    var operation = 0, missed = 0, early = 0
-    loop {
-      operation += 1
-      for name in io.list_names(".") { io.remove_tree("./{name}") }
-      write_file("top/a/file", "one")
-      write_file("top/z", "")
-      write_file("out", "old")
-      (result, was_edited) = sim.pause_at_file_operation(
-        operation,
-        1m,
-        () => run_command("compress top out -m 256K -f --remove"),
-        _ => {
-          path = current_path("top/a/file") else return false
-          if how is some(kind) {
-            make_edit(kind, path)
-          } else {
-            write_file("{path.display()}2", "two")
-          }
+    var missed = 0, early = 0
+    _ = at_each_operation(
+      "compress top out -m 256K -f --remove",
+      prepare: () => {
+        clear_disk()
+        write_file("top/a/file", "one")
+        write_file("top/z", "")
+        write_file("out", "old")
+      },
+      meddle: () => edit_if_there(how, "top/a/file"),
+      check: (result, _) => {
+        if result == CommandResult {} {
+          expect io.list_names(".") == ["out"] and run_command("decompress out top").exit_code == 0
+          if not is_on_disk("two") { missed += 1 }
+          return
+        }
 
-          true
-        },
-      )
-      if was_edited != true { break }
-
-      if result == CommandResult {} {
-        expect io.list_names(".") == ["out"] and run_command("decompress out top").exit_code == 0
-        if not is_on_disk("two") { missed += 1 }
-        continue
-      }
-
-      expect result.exit_code == 2 and result.stderr.contains("top/a") and is_on_disk("two")
-      if read_file("out") == "old" {
-        early += 1
-        expect io.exists("top/z") and result.stderr.lines().size == 1
-      } else {
-        // It's either back under its name and whole, or the message says where the rest is.
-        expect result.stderr.ends_with(saved_but_kept) and io.exists("top") == io.exists("top/z")
-        expect io.exists("top") != result.stderr.contains("is named \".partial-tree-of-top\"")
-      }
-    }
-
-    expect missed == (if how is none { 0 } else { 1 }) and early > 0
+        expect result.exit_code == 2 and result.stderr.contains("top/a") and is_on_disk("two")
+        if read_file("out") == "old" {
+          early += 1
+          expect io.exists("top/z") and result.stderr.lines().size == 1
+        } else {
+          // It's either back under its name and whole, or the message says where the rest is.
+          expect result.stderr.ends_with(saved_but_kept) and io.exists("top") == io.exists("top/z")
+          expect io.exists("top") != result.stderr.contains("is named \".partial-tree-of-top\"")
+        }
+      },
+    )
+    expect missed == (if how is :add_beside(_) { 0 } else { 1 }) and early > 0
   })
 }
 
 test "a file with several names is removed, unless it's edited while it has one" with scenarios {
   names = ["top/a", "top/b/c", "top/d"]
   with_tool(() => {
-    var operation = 0, missed = 0
-    loop {
-      operation += 1
-      for name in io.list_names(".") { io.remove_tree("./{name}") }
-      write_file("top/b/c", "one")
-      for name in ["top/a", "top/d"] {
-        file_details.make_hard_link("top/b/c", system.any_path(name))
-      }
-
-      (result, was_edited) = sim.pause_at_file_operation(
-        operation,
-        1m,
-        () => run_command("compress top out -m 256K --remove"),
-        _ => {
-          make_edit(:backdated, current_path(names[0]) else return false)
-          true
-        },
-      )
-      if was_edited != true {
-        expect result == CommandResult {} and io.list_names(".") == ["out"]
-        break
-      }
-
-      if result == CommandResult {} {
-        expect run_command("decompress out top").exit_code == 0
-        if not names.all(name => read_file(name) == "two") { missed += 1 }
-      } else {
-        expect result.exit_code == 2 and result.stderr.contains("has changed") and is_on_disk("two")
-      }
-    }
+    var missed = 0
+    last = at_each_operation(
+      "compress top out -m 256K --remove",
+      prepare: () => {
+        clear_disk()
+        write_file("top/b/c", "one")
+        for name in ["top/a", "top/d"] {
+          file_details.make_hard_link("top/b/c", system.any_path(name))
+        }
+      },
+      meddle: () => edit_if_there(:backdate("two"), names[0]),
+      check: (result, _) => {
+        if result == CommandResult {} {
+          expect run_command("decompress out top").exit_code == 0
+          if not names.all(name => read_file(name) == "two") { missed += 1 }
+        } else {
+          expect result.exit_code == 2 and result.stderr.contains("has changed")
+          expect is_on_disk("two")
+        }
+      },
+    )
+    expect last == CommandResult {} and io.list_names(".") == ["out"]
 
     // It's only missed just before each of the three names goes, and just after the first two.
     expect missed == 5
@@ -306,28 +270,17 @@ test "in a sticky folder, only root and the two owners may remove an entry"
 test "an obstacle that comes during the run fails it before the archive is saved" with scenarios {
   input = each("site", "site/a/z.txt")
   with_site(() => {
-    var operation = 0
-    loop {
-      operation += 1
-      io.remove("out")
-      write_file("site/a/z.txt", "one")
-      (result, is_shut) = sim.pause_at_file_operation(
-        operation,
-        1m,
-        () => run_command("compress {input} out -m 256K --remove"),
-        _ => {
-          is_due = io.list_names(".").any(name => name.starts_with(".out"))
-          if is_due { file_details.chmod("site/a", 0o555) }
-          is_due
-        },
-      )
-      expect is_shut is not none
-      if is_shut == false { continue }
-
-      expect result.exit_code == 2 and result.stderr.contains("--remove can't remove it")
-      expect not io.exists("out") and read_file("site/a/z.txt") == "one"
-      break
-    }
+    (result, _) = when_due(
+      "compress {input} out -m 256K --remove",
+      prepare: () => {
+        io.remove("out")
+        write_file("site/a/z.txt", "one")
+      },
+      is_due: () => not drafts().is_empty(),
+      meddle: () => file_details.chmod("site/a", 0o555),
+    )
+    expect result.exit_code == 2 and result.stderr.contains("--remove can't remove it")
+    expect not io.exists("out") and read_file("site/a/z.txt") == "one"
   })
 }
 
@@ -361,20 +314,16 @@ test "of two runs that remove one input, one succeeds, and no archive holds less
   (input, archived) = each(("top", "top.cmc"), ("top/z", "z.cmc"))
   with_top(() => {
     command = "compress {input} out -m 256K -f --remove"
-    var operation = 0
-    loop {
-      operation += 1
-      (first, later) = sim.pause_at_file_operation(
-        operation,
-        1m,
-        () => run_command(command),
-        _ => run_command(command),
-      )
-      second = later else break
-      expect [first.exit_code, second.exit_code].sorted() == [0, 2]
-      expect bytes_of("out") == bytes_of(archived)
-      expect run_command("decompress out {input}") == CommandResult {} and is_whole(input)
-      expect io.list_names(".").all(name => not name.starts_with("."))
-    }
+    _ = at_each_operation(
+      command,
+      prepare: () => {},
+      meddle: () => some(run_command(command)),
+      check: (first, second) => {
+        expect [first.exit_code, second.exit_code].sorted() == [0, 2]
+        expect bytes_of("out") == bytes_of(archived)
+        expect run_command("decompress out {input}") == CommandResult {} and is_whole(input)
+        expect drafts().is_empty()
+      },
+    )
   })
 }
