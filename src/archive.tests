@@ -1,17 +1,27 @@
 import ./memory { max_memory, min_memory }
 import ./samples { file_entry, folder_entry, forged_catalog, link_entry, noise, prose }
 
-fn pack(file: [u8], block_size: BlockSize = max_block_size, size: Memory = min_memory) -> List<u8> {
-  var source = Source { rest: file }, packed = List<u8>(), report: Report? = none
-  sizes = compress(
-    size,
-    edit report,
-    count => source.read(count),
-    bytes => packed.extend(bytes),
-    block_size,
-  )
-  expect sizes == Sizes { file: file.size, archive: packed.size }
-  packed
+// Returns an archive's header, and then each of its blocks. With a `catalog`, it's a folder's.
+fn pack_apart(
+  contents: [u8],
+  block_size: BlockSize,
+  size: Memory = min_memory,
+  catalog: [u8]? = none,
+) -> List<List<u8>> {
+  var source = Source { rest: contents }, parts = List<List<u8>>(), report: Report? = none
+  sizes =
+    compress(size, edit report, n => source.read(n), part => parts.push(part), block_size, catalog)
+  expect sizes == Sizes { file: contents.size, archive: parts.sum(part => part.size) }
+  parts
+}
+
+fn pack(
+  contents: [u8],
+  block_size: BlockSize = max_block_size,
+  size: Memory = min_memory,
+  catalog: [u8]? = none,
+) -> List<u8> {
+  pack_apart(contents, block_size, size, catalog).join([])
 }
 
 // Rewrites an archive as version 1 had it, which differs only in having no positions.
@@ -162,14 +172,6 @@ fn file_of(fillings: [Filling]) -> List<u8> {
   file
 }
 
-// Returns an archive's header, and its blocks. The last is the one that ends it.
-fn pack_apart(file: [u8], block_size: BlockSize) -> (List<u8>, List<List<u8>>) {
-  var source = Source { rest: file }, parts = List<List<u8>>(), report: Report? = none
-  _ = compress(min_memory, edit report, n => source.read(n), part => parts.push(part), block_size)
-  header = parts.remove(0)
-  (header, parts)
-}
-
 type Mishap = lose(u8) | repeat(u8, u8) | swap(u8, u8)
 
 test "any archive is refused once its blocks are lost, repeated or moved" (
@@ -177,7 +179,8 @@ test "any archive is refused once its blocks are lost, repeated or moved" (
   mishaps: List<Mishap>,
 ) {
   file = file_of(fillings.first_items(6))
-  (header, blocks) = pack_apart(file, 8)
+  parts = pack_apart(file, 8)
+  (header, blocks) = (parts[0], parts[1..])
   intact = List.filled_by(blocks.size, number => number)
   var order = copy intact
   for mishap in mishaps.first_items(3) {
@@ -307,21 +310,6 @@ fn sample_catalog() -> List<u8> {
   ])
 }
 
-// Returns the archive's header, and then each of its blocks.
-fn pack_folder(catalog: [u8], contents: [u8], block_size: BlockSize) -> List<List<u8>> {
-  var source = Source { rest: contents }, parts = List<List<u8>>(), report: Report? = none
-  sizes = compress(
-    min_memory,
-    edit report,
-    n => source.read(n),
-    part => parts.push(part),
-    block_size,
-    catalog,
-  )
-  expect sizes == Sizes { file: contents.size, archive: parts.sum(part => part.size) }
-  parts
-}
-
 fn Unpacker.read_file(edit self, start: Size, size: Size, edit source: Source) -> List<u8> {
   var file = List<u8>()
   while file.size < size {
@@ -342,13 +330,13 @@ fn unpack_folder(packed: [u8]) -> List<List<u8>> {
 
 test "a folder's files come back, wherever its blocks end" {
   contents = mixed_sample()
-  files = unpack_folder(pack_folder(sample_catalog(), contents, each(1, 7, 40, 41, 1000)).join([]))
+  files = unpack_folder(pack(contents, each(1, 7, 40, 41, 1000), catalog: sample_catalog()))
   expect files.map(file => Int(file.size)) == [0, 40, 70, 0, 0, 40] and files.join([]) == contents
 }
 
 test "the catalog and a single file need no block after their own" {
   contents = mixed_sample()
-  parts = pack_folder(sample_catalog(), contents, 40)
+  parts = pack_apart(contents, 40, catalog: sample_catalog())
   packed = parts.join([])
   var source = Source { rest: packed }
   var (catalog, unpacker) = open_folder(max_memory, n => source.read(n))
@@ -360,7 +348,7 @@ test "the catalog and a single file need no block after their own" {
 }
 
 test "a folder's archive is refused with any byte changed, cut off or added" {
-  var packed = pack_folder(sample_catalog(), mixed_sample(), 100).join([])
+  var packed = pack(mixed_sample(), 100, catalog: sample_catalog())
   at = each(0..=packed.size)
   if at == packed.size {
     expect unpack_folder(packed + [0]) fails BadArchive(:trailing_bytes)
@@ -373,14 +361,11 @@ test "a folder's archive is refused with any byte changed, cut off or added" {
 }
 
 test "contents that are shorter or longer than the catalog says are refused" {
-  packed = pack_folder(sample_catalog(), prose(each(0, 149, 151)), each(40, 50)).join([])
+  packed = pack(prose(each(0, 149, 151)), each(40, 50), catalog: sample_catalog())
   expect unpack_folder(packed) fails BadArchive(:damaged)
 }
 
 test "a file's archive and a folder's aren't taken for each other" {
   expect unpack_folder(pack(forged_catalog([]))) fails WrongSubject { found: :file, .. }
-  expect unpack(pack_folder(forged_catalog([]), [], 40).join([])) fails WrongSubject {
-    found: :folder,
-    ..,
-  }
+  expect unpack(pack([], 40, catalog: forged_catalog([]))) fails WrongSubject { found: :folder, .. }
 }
