@@ -10,6 +10,8 @@ import threading
 import time
 from pathlib import Path
 
+from helpers import cmc, run_cases
+
 NOISE = random.Random(1).randbytes(1_500_000)
 NEW_YEAR = (1_577_836_800, 1_577_836_800)
 
@@ -73,8 +75,7 @@ def a_file_that_changes_while_it_is_read_fails_the_run():
         Path("in/f").write_bytes(NOISE)
         result = compress_while(f"{source} - > .out", lambda: write_in_place("in/f", *edits[0]))
         assert result == changed(name), (source, result)
-        restore = [os.environ["PROGRAM"], "decompress", ".out", "back"]
-        assert subprocess.run(restore, capture_output=True).returncode == 1
+        cmc("decompress .out back", code=1)
         os.remove(".out")
 
 
@@ -103,14 +104,9 @@ def entries_can_come_and_go_while_the_folder_is_looked_at():
     assert code == 0 and all("appeared during the run" in line for line in errors.splitlines())
 
 
-os.umask(0o022)
-TOP = os.getcwd()
-for number, case in enumerate([
+run_cases(
     a_new_version_with_the_old_time_is_not_removed,
     a_file_that_changes_while_it_is_read_fails_the_run,
     a_new_private_file_is_skipped,
     entries_can_come_and_go_while_the_folder_is_looked_at,
-]):
-    os.makedirs(f"{TOP}/{number}/in")
-    os.chdir(f"{TOP}/{number}")
-    case()
+)

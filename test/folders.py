@@ -1,6 +1,5 @@
 #!/usr/bin/env python3
 """Tries $PROGRAM on real folders."""
-import ctypes
 import hashlib
 import os
 import random
@@ -12,23 +11,7 @@ import tarfile
 import time
 from pathlib import Path
 
-PROGRAM = os.environ["PROGRAM"]
-PR_CAPBSET_DROP, CAP_DAC_OVERRIDE, CAP_DAC_READ_SEARCH = 24, 1, 2
-
-
-def obey_permissions():
-    """Root would ignore modes. For any other user, this does nothing."""
-    for capability in (CAP_DAC_OVERRIDE, CAP_DAC_READ_SEARCH):
-        ctypes.CDLL(None).prctl(PR_CAPBSET_DROP, capability, 0, 0, 0)
-
-
-def cmc(line, code=0, umask=0o022):
-    done = subprocess.run(
-        f'"$PROGRAM" {line}', shell=True, capture_output=True, umask=umask,
-        preexec_fn=obey_permissions,
-    )
-    assert done.returncode == code, (line, done.returncode, done.stderr)
-    return done
+from helpers import PROGRAM, cmc, run_cases
 
 
 def describe(name, parent=None):
@@ -142,16 +125,11 @@ def a_source_tree_does_as_well_as_its_tar_and_its_format_is_pinned():
     assert hashlib.sha256(packed).hexdigest()[:16] == "99708a19fff86924"
 
 
-os.umask(0o022)
-TOP = os.getcwd()
-for number, case in enumerate([
+run_cases(
     odd_entries_come_back,
     special_files_are_named,
     an_archive_inside_is_refused,
     later_damage_stops_only_what_needs_it,
     an_unfinished_restore_is_private_and_is_cleared_away,
     a_source_tree_does_as_well_as_its_tar_and_its_format_is_pinned,
-]):
-    os.makedirs(f"{TOP}/{number}/in")
-    os.chdir(f"{TOP}/{number}")
-    case()
+)

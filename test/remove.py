@@ -1,6 +1,5 @@
 #!/usr/bin/env python3
 """Tries $PROGRAM's --remove on real files."""
-import ctypes
 import os
 import shutil
 import signal
@@ -9,21 +8,7 @@ import subprocess
 import time
 from pathlib import Path
 
-PR_CAPBSET_DROP, CAP_DAC_OVERRIDE, CAP_DAC_READ_SEARCH = 24, 1, 2
-
-
-def obey_permissions():
-    """Root would ignore modes. For any other user, this does nothing."""
-    for capability in (CAP_DAC_OVERRIDE, CAP_DAC_READ_SEARCH):
-        ctypes.CDLL(None).prctl(PR_CAPBSET_DROP, capability, 0, 0, 0)
-
-
-def cmc(line, code=0):
-    done = subprocess.run(
-        f'"$PROGRAM" {line}', shell=True, capture_output=True, preexec_fn=obey_permissions
-    )
-    assert done.returncode == code, (line, done.returncode, done.stderr)
-    return done
+from helpers import PROGRAM, cmc, run_cases
 
 
 def removes(line):
@@ -142,7 +127,7 @@ def a_stopped_removal_leaves_no_half_of_a_folder():
         os.makedirs("in", exist_ok=True)
         for number in range(2000):
             Path("in", str(number)).touch()
-        command = [os.environ["PROGRAM"], "compress", "in", "packed", "-f", "-m", "1M", "--remove"]
+        command = [PROGRAM, "compress", "in", "packed", "-f", "-m", "1M", "--remove"]
         with subprocess.Popen(command) as child:
             while os.path.exists("in") and child.poll() is None:
                 time.sleep(0.001)
@@ -160,9 +145,7 @@ def a_stopped_removal_leaves_no_half_of_a_folder():
         assert len(os.listdir("in")) == 2000
 
 
-os.umask(0o022)
-TOP = os.getcwd()
-for number, case in enumerate([
+run_cases(
     streams_and_links_are_refused,
     an_input_goes_from_wherever_it_may,
     a_folder_goes_and_nothing_outside_it,
@@ -170,7 +153,4 @@ for number, case in enumerate([
     what_cannot_be_removed_is_refused,
     a_folder_that_cannot_be_set_aside_goes_too,
     a_stopped_removal_leaves_no_half_of_a_folder,
-]):
-    os.makedirs(f"{TOP}/{number}/in")
-    os.chdir(f"{TOP}/{number}")
-    case()
+)

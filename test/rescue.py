@@ -5,6 +5,8 @@ import os
 import subprocess
 from pathlib import Path
 
+from helpers import cmc
+
 BLOCK = 256 << 10
 
 # Each of these leaves what it was sent in the file `got`, and the exit code in `code`.
@@ -22,8 +24,7 @@ STREAMS = [
 def cases(size):
     """Yields an archive, the exit code that it should give, and the bytes that it still holds."""
     file = (b"one two three\n" * size)[:size]
-    command = [os.environ["PROGRAM"], "compress", "-m", "256K", "-", "-"]
-    archive = subprocess.run(command, input=file, stdout=subprocess.PIPE, check=True).stdout
+    archive = cmc("compress -m 256K - -", input=file).stdout
     yield archive, 0, file
     yield archive + b"\0", 1, file
     yield archive[:-1] + bytes([archive[-1] ^ 1]), 1, file
