@@ -286,7 +286,7 @@ fn saved_in_row(report: Str, title: Str) -> Int {
 }
 
 // A round trip can't notice a change to the predictions, but it would make every saved archive
-// unreadable. If the change is meant, add a version in framing.stet. test/run.sh expects the
+// unreadable. If the change is meant, add a version in framing.stet. test/pinned.py expects the
 // same archive from the built program, whose vector code the tests don't run.
 test "the format hasn't changed" {
   var text = ""

@@ -6,11 +6,12 @@ A round trip can't notice a change to the predictions, but saved archives would 
 So don't update a digest here unless you also add a version in src/framing.stet.
 """
 import hashlib
-import os
 import struct
 import subprocess
 import zlib
 from concurrent.futures import ThreadPoolExecutor
+
+from helpers import PROGRAM
 
 K = 1 << 10
 
@@ -65,7 +66,8 @@ PINS = [
 
 
 def run(data, command, *options):
-    arguments = [os.environ["PROGRAM"], command, "-", "-", *options]
+    """It's called from two threads, where `helpers.cmc` and its `preexec_fn` aren't safe."""
+    arguments = [PROGRAM, command, "-", "-", *options]
     return subprocess.run(arguments, input=data, stdout=subprocess.PIPE, check=True).stdout
 
 
@@ -98,3 +100,8 @@ def check(pin):
 
 with ThreadPoolExecutor(2) as pool:
     list(pool.map(check, PINS))
+
+# This is the archive that archive.tests pins, where the mixer runs without vector instructions.
+table = b"".join(b"line %d of the Table, %d\n" % (line, line**2 % 977) for line in range(1, 3001))
+small = run(table, "compress", "--memory=256K")
+assert (len(small), zlib.crc32(small)) == (4049, 0xE2194D6F), "the format has changed"

@@ -28,6 +28,7 @@ def cases(size):
     yield archive, 0, file
     yield archive + b"\0", 1, file
     yield archive[:-1] + bytes([archive[-1] ^ 1]), 1, file
+    yield archive[:-1], 1, file
     yield archive[:-21], 1, file[: (size - 1) // BLOCK * BLOCK]  # The last block is cut short.
 
 
