@@ -88,6 +88,39 @@ test "a change is noticed, whether it's before the file is read or after" with s
   })
 }
 
+test "a link that gets another target during the run fails it" with scenarios {
+  with_files([("in/z", "one")], () => {
+    file_details.make_symlink("x", "in/l")
+    (result, _) = when_due(
+      "compress in in.cmc -m 256K",
+      prepare: () => io.remove("in.cmc"),
+      is_due: () => draft_size() > 0,
+      meddle: () => {
+        io.remove("in/l")
+        file_details.make_symlink("y", "in/l")
+      },
+    )
+    expect result == refused(2, "{io.error("in/l", :changed)}")
+    expect not io.exists("in.cmc") and drafts().is_empty()
+  })
+}
+
+test "a folder that appears during the run is named, and so is what's in it" with scenarios {
+  with_files([("in/z", "one")], () => {
+    (result, _) = when_due(
+      "compress in in.cmc -m 256K",
+      prepare: () => io.remove("in.cmc"),
+      is_due: () => draft_size() > 0,
+      meddle: () => write_file("in/new/a", "two"),
+    )
+    warnings = ["in/new", "in/new/a"].map(
+      path => "cmc: \"{path}\": skipped, since it appeared during the run\n"
+    )
+    expect result == CommandResult { stderr: warnings.join("") }
+    expect run_command("list in.cmc").stdout == "f 3 z\n"
+  })
+}
+
 type NewKind = file | folder | link | pipe | name_of_old_output
 
 data Newcomer {

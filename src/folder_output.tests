@@ -212,6 +212,24 @@ test "--only takes just a listed spelling, in a folder's archive" with scenarios
   })
 }
 
+test "a name with a tab is picked as it's listed, and an unfinished restore isn't archived"
+    with scenarios {
+  files: List<(Str, [u8])> = [
+    ("docs/a\tb", "tabbed\n"),
+    ("docs/c", "plain\n"),
+    ("half/.Partial-Tree-x", "left over\n"),
+  ]
+  with_files(files, () => {
+    expect run_command("compress docs docs.cmc -m 1M") == CommandResult {}
+    expect run_command(`decompress docs.cmc - --only 'a\x09b'`)
+      == CommandResult { stdout: "tabbed\n" }
+    expect run_command("decompress docs.cmc -")
+      == refused(2, "a folder can't go to standard output")
+    expect run_command("compress half half.cmc -m 1M")
+      == refused(2, "\"half/.Partial-Tree-x\": {catalog.Flaw.reserved.message}")
+  })
+}
+
 test "a second --only is refused, and a single one still works" with scenarios {
   files: List<(Str, [u8])> = [("in/a", "first\n"), ("in/sub/b", "second\n")]
   with_files(files, () => {

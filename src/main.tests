@@ -1,7 +1,7 @@
 // Tests the commands and their options.
 import codec
 import server/scenarios { CommandResult, read_file, run_command, write_file }
-import ./machine { bytes_of, draft_size, forged, poem, refused, with_tool }
+import ./machine { bytes_of, draft_size, drafts, forged, poem, refused, with_tool }
 import ./meddling { at_each_operation, make_edit }
 import ./models { Model }
 import ./samples { file_entry, folder_entry, link_entry }
@@ -90,6 +90,20 @@ test "memory sizes are checked" with scenarios {
   })
 }
 
+test "an archive needs the memory that it was made with, and a file's has no listing"
+    with scenarios {
+  with_files([("abc.txt", "abc")], () => {
+    result = run_command("compress abc.txt abc.cmc -m 300K --report")
+    expect result.exit_code == 0 and result.stdout == "" and result.stderr.contains("became")
+    expect run_command("decompress abc.cmc - --max-memory 256K")
+      == refused(1, "the archive needs 300K, which is over --max-memory")
+    expect run_command("list abc.cmc")
+      == refused(2, "the archive is of a file, and not of a folder")
+    expect run_command("compress abc.txt ./abc.txt -m 1M --force")
+      == refused(2, "the output is the same file as the input")
+  })
+}
+
 test "a missing input is reported" with scenarios {
   with_tool(() => {
     expect run_command("compress x out") == refused(2, "\"x\": no such file or folder")
@@ -167,5 +181,34 @@ test "whenever a file is rewritten, the archive holds one version, or the run fa
     if input == "top/file" or second.size == first.size {
       expect failed_at.size == 1 and not failed_at.has(0)
     }
+  })
+}
+
+test "a file that grows while it's being read fails the run, even with its time put back"
+    with scenarios {
+  // A file of this size takes more than one read.
+  text = "a".repeat(4200)
+  with_files([], () => {
+    var failed_at = Set<Int>()
+    _ = at_each_operation(
+      "compress f f.cmc -m 256K",
+      prepare: () => {
+        io.remove("f.cmc")
+        write_file("f", text)
+      },
+      meddle: () => {
+        make_edit(:backdate(text + "more"), "f")
+        some(draft_size())
+      },
+      check: (result, size) => {
+        if result == CommandResult {} { return }
+        expect result == refused(2, "{io.error("f", :changed)}")
+        expect not io.exists("f.cmc") and drafts().is_empty()
+        failed_at.add(size)
+      },
+    )
+
+    // It's read when the archive has just its header.
+    expect failed_at.keys() == [framing.header_size]
   })
 }

@@ -7,6 +7,7 @@ import server/scenarios {
 }
 import ./entries { PermissionBits }
 import ./machine { details_of, drafts, give, poem, refused, with_site, with_tool }
+import ./main { with_files }
 import ./meddling { at_each_operation }
 
 // The plain version goes through the rights to read and write one at a time.
@@ -73,6 +74,14 @@ test "an archive loses the rights that any file or folder withholds" (
 
     expect run_command("compress top out -m 256K") == CommandResult {}
     expect details_of("out").mode == expected
+  })
+}
+
+test "one private file makes a public folder's archive private" with scenarios {
+  with_files([("in/.env", "secret"), ("in/a", "public"), ("in/z", "public")], () => {
+    file_details.chmod("in/.env", 0o600)
+    expect run_command("compress in in.cmc -m 256K") == CommandResult {}
+    expect details_of("in.cmc").mode == 0o600
   })
 }
 

@@ -1,5 +1,5 @@
 import server/scenarios { CommandResult, main_host, read_file, run_command, write_file }
-import ./machine { bytes_of, drafts, poem, refused, with_site, with_tool }
+import ./machine { bytes_of, draft_size, drafts, poem, refused, with_site, with_tool }
 import ./meddling { Edit, at_each_operation, make_edit, run_paused, when_due }
 
 const saved_but_kept = "cmc: the archive is saved, but --remove couldn't remove the input\n"
@@ -281,6 +281,23 @@ test "an obstacle that comes during the run fails it before the archive is saved
     )
     expect result.exit_code == 2 and result.stderr.contains("--remove can't remove it")
     expect not io.exists("out") and read_file("site/a/z.txt") == "one"
+  })
+}
+
+test "a folder that's moved during the run fails it before the archive is saved" with scenarios {
+  with_files([], () => {
+    (result, _) = when_due(
+      "compress in old -m 256K --force --remove",
+      prepare: () => {
+        write_file("in/z", "one")
+        write_file("old", "keep me")
+      },
+      is_due: () => draft_size() > 0,
+      meddle: () => io.rename("in", "moved"),
+    )
+    expect result == refused(2, "{io.error("in", :missing)}")
+    expect io.list_names("moved") == ["z"] and drafts().is_empty()
+    expect read_file("old") == "keep me" and read_file("moved/z") == "one"
   })
 }
 
