@@ -167,7 +167,7 @@ fn attributes_of(details: unix.Metadata) -> Attributes? {
 }
 
 fn limit_of(details: unix.Metadata) -> Permissions {
-  own = permissions_of(details)
+  own = Permissions.of(details)
   if details.kind is :folder { privacy.limit_of_folder(own) } else { own }
 }
 

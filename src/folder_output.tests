@@ -1,5 +1,6 @@
 import codec
 import shlex
+import tasks
 import server/scenarios {
   CommandResult, check_all_or_nothing, main_host, run_command, start_command, write_file,
 }

@@ -1,25 +1,25 @@
 // The cmc command. This is the only module that touches files.
-part folder_input, folder_output, output, removal
+part folder_input, folder_output, input, output, removal
 
 import cli
 import error
 import file_details
 import file_trees
 import io
-import settings
 import sockets
 import system { EntryMetadata }
-import tasks
 import unix
 import ./archive
 import ./catalog { Catalog, Item }
+import ./command_line { Command, Compress, Decompress, Listing }
 import ./entries { Attributes, Entry, Kind }
 import ./framing { BadArchive }
 import ./listing
-import ./memory { Memory, max_memory }
+import ./memory
 import ./privacy { Permissions, Source }
 import ./report { Report }
 import ./stamps { Stamp }
+import ./stopping { stop_if_canceled, stop_signals }
 
 // Files are only changed by these, whose own claims say when.
 claim never uses files except [
@@ -34,167 +34,6 @@ claim never uses files except [
 
 // The input isn't touched until the archive is in a file, and that's been synced under its name.
 claim before Original.remove(_, _) { save_with returned _ }
-
-// A slow, strong compressor. INPUT and OUTPUT can be - for standard input and output.
-type Command =
-  | compress(Compress)      // compress a file or a folder
-  | decompress(Decompress)  // restore a file or a folder from its archive
-  | list(Listing)           // show what's in a folder's archive
-
-data Compress {
-  input: cli.FileOrDash,
-  output: cli.FileOrDash,
-  memory: MemoryOption = MemoryOption { size: 256 << 20 },  // the size of the tables, 256K to 64G
-  report: Bool,  // show each model's contribution, on standard error
-  force: Bool,  // replace OUTPUT if it exists
-  remove: Bool,  // remove INPUT once the archive is saved
-}
-
-data Decompress {
-  input: cli.FileOrDash,
-  output: cli.FileOrDash,
-  // refuse an archive that needs more
-  max_memory: MemoryOption = MemoryOption { size: max_memory },
-  only: cli.Setting?,  // restore just this file or folder, spelled as it's listed
-  force: Bool,         // replace OUTPUT if it exists, unless either is a folder
-}
-
-data Listing {
-  input: cli.FileOrDash,
-  // refuse an archive that needs more
-  max_memory: MemoryOption = MemoryOption { size: max_memory },
-}
-
-Command is cli.Cli
-
-Compress is cli.Cli {
-  input as "INPUT",
-  output as "OUTPUT",
-  memory as "-m --memory SIZE",
-  report as "-r --report",
-  force as "-f --force",
-  remove as "--remove"
-}
-
-Decompress is cli.Cli {
-  input as "INPUT",
-  output as "OUTPUT",
-  max_memory as "--max-memory SIZE",
-  only as "--only PATH",
-  force as "-f --force"
-}
-
-Listing is cli.Cli { input as "ARCHIVE", max_memory as "--max-memory SIZE" }
-
-type MemoryOption { size: Memory }
-
-MemoryOption is Shown {
-  fn text(self) -> Text { memory.describe(@size) }
-}
-
-MemoryOption is FromText {
-  misfit = "must be a size from 256K to 64G"
-
-  fn read(text: Str) -> MemoryOption? {
-    MemoryOption { size: try Memory.of(try settings.SizeBase.binary.parse_size(text)) }
-  }
-}
-
-// An open file or stream. With no `file`, it's standard input.
-type Input { file: io.File?, reader: io.Reader }
-
-fn Input.open(path: Path?) -> Input {
-  file = if path is some(named) { io.open(named) } else { none }
-  reader = reader_of(file)
-  Input { file, reader }
-}
-
-fn reader_of(file: io.File?) -> io.Reader {
-  if file is some(opened) { opened.reader() } else { io.stdin() }
-}
-
-// Returns the next `count` bytes, or fewer at the end of the input.
-fn Input.read(edit self, count: Size) -> List<u8> {
-  stop_if_canceled(@reader.name)
-  _ = @reader.fill(count)
-  @take_buffered(count)
-}
-
-fn Input.take_buffered(edit self, count: Size) -> List<u8> {
-  bytes = copy @reader.buffered().first_items(count)
-  @reader.skip(bytes.size)
-  bytes
-}
-
-// How far an input has been read. A regular file was as `first` has it before the first read.
-type Reading = unbegun | stream | regular(first: unix.Metadata) | ended
-
-// Like `read`, but fails if a regular file changes between its first read and its last.
-fn Input.read_one_version(edit self, edit reading: Reading, count: Size) -> List<u8> {
-  stop_if_canceled(@reader.name)
-  if reading is :unbegun {
-    reading = if @details() is some(first) and first.kind is :file {
-      :regular(first)
-    } else {
-      :stream
-    }
-
-    // A reader stops at the size that its file had when the reader was made.
-    @reader = reader_of(@file)
-  }
-
-  if reading is :stream { return @read(count) }
-  if reading is :regular(first) {
-    // One more byte shows whether this is the last read.
-    found = @reader.fill(count + 1) catch failure {
-      @check_version(first)
-      fail failure
-    }
-
-    @check_version(first)
-    if found <= count { reading = :ended }
-  }
-
-  @take_buffered(count)
-}
-
-fn Input.check_version(self, first: unix.Metadata) {
-  if @details() is some(now) and stamps.is_same_version(first, now) { return }
-  fail io.Error { path: @reader.name, reason: :changed }
-}
-
-// Looks at the header, and leaves it to be read. Whoever reads it reports any damage.
-fn Input.holds_folder(edit self) -> Bool {
-  _ = @reader.fill(framing.header_size)
-  header = framing.Header.decode(@reader.buffered()) catch _ { return false }
-  header.version.subject is :folder
-}
-
-const stop_signals: List<unix.SignalKind> = [:int, :term, :hup]
-
-// This is where a long run notices a signal.
-fn stop_if_canceled(name: Str) {
-  if not tasks.yield_now() { fail io.Error { path: name, reason: :canceled } }
-}
-
-// Returns none if the system doesn't say what standard input is.
-fn Input.details(self) -> unix.Metadata? {
-  if @file is some(opened) { return file_details.metadata_of(opened) }
-  file_details.metadata("/dev/stdin", follow: true)
-}
-
-fn Input.source(self) -> Source {
-  details = @details() else return :pipe
-  match details.kind {
-    :pipe => :pipe
-    :file => :file(details.user, permissions_of(details))
-    else => :device(details.user, permissions_of(details))
-  }
-}
-
-fn permissions_of(details: unix.Metadata) -> Permissions {
-  Permissions { mode: details.mode, group: details.group }
-}
 
 fn compress(options: Compress) {
   claim if not options.remove { Original.remove never called }
@@ -301,16 +140,9 @@ fn run(command: Command) -> u8 {
   0
 }
 
-// std/cli keeps the last of a repeated option, and its help would say that a List can be repeated.
-// Once it has accepted the arguments, one that looks like this before `--` can only be the option.
-fn repeats_only(arguments: [Text]) -> Bool {
-  options = arguments[..(arguments.find("--") else arguments.size)]
-  options.count(word => word.cut('=').0 == "--only") > 1
-}
-
 fn main() -> u8 {
   command = cli.read<Command>("cmc") catch e { return cli.report(e) }
-  if repeats_only(Env.args().map(argument => "{argument}")) {
+  if command_line.repeats_only(Env.args().map(argument => "{argument}")) {
     return complain(2, "--only can't be given more than once")
   }
 

@@ -179,7 +179,7 @@ fn create_draft(
 fn wrong_owner(draft: io.File, source: Source) -> Permissions? {
   details = file_details.metadata_of(draft)
   if details.user == Process.user() or source.may_go_to(details.user) { return none }
-  permissions_of(details)
+  Permissions.of(details)
 }
 
 // Swaps a draft for one that's this user's from the start. It's no use changing the owner, who may
@@ -205,17 +205,17 @@ fn keep_within(draft: io.File, limits: [Permissions]) {
   // It never has an extra reader, and has an extra writer only if the disk wouldn't change that.
   claim if succeeds {
     last file_details.metadata_of returned details
-      and limits.all(input => privacy.keeps_readers_out(permissions_of(details), input))
-      and (limits.all(input => privacy.is_within(permissions_of(details), input))
+      and limits.all(input => privacy.keeps_readers_out(Permissions.of(details), input))
+      and (limits.all(input => privacy.is_within(Permissions.of(details), input))
         or file_details.set_metadata called)
   }
 
-  usual = permissions_of(file_details.metadata_of(draft))
+  usual = Permissions.of(file_details.metadata_of(draft))
   mode = privacy.narrowed_to_all(usual, limits)
   if mode == usual.mode { return }
 
   ask_for_mode(draft, mode)
-  changed = permissions_of(file_details.metadata_of(draft))
+  changed = Permissions.of(file_details.metadata_of(draft))
   if not limits.all(input => privacy.keeps_readers_out(changed, input)) { fail BadOutput.too_open }
 }
 

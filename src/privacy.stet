@@ -1,8 +1,13 @@
 // Decides how open an output file may be, and who may own it, given its inputs.
+import unix
 
 pub type Mode = Int where 0 <= it <= 0o7777
 
 pub data Permissions { mode: Mode, group: Int }
+
+pub fn Permissions.of(details: unix.Metadata) -> Permissions {
+  Permissions { mode: details.mode, group: details.group }
+}
 
 // The rights to read and write, as a mode has them for others, for its group and for its owner.
 const for_others = 0o006
