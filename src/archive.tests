@@ -8,7 +8,7 @@ fn pack_apart(
   size: Memory = min_memory,
   catalog: [u8]? = none,
 ) -> List<List<u8>> {
-  var source = Source { rest: contents }, parts = List<List<u8>>(), report: Report? = none
+  var source = MemoryInput { rest: contents }, parts = List<List<u8>>(), report: Report? = none
   sizes =
     compress(size, edit report, n => source.read(n), part => parts.push(part), block_size, catalog)
   expect sizes == Sizes { file: contents.size, archive: parts.sum(part => part.size) }
@@ -43,7 +43,7 @@ fn pack_as(version: Version, file: [u8], block_size: BlockSize) -> List<u8> {
 }
 
 fn unpack_into(edit file: List<u8>, packed: [u8], limit: Memory = max_memory) {
-  var source = Source { rest: packed }
+  var source = MemoryInput { rest: packed }
   decompress(limit, count => source.read(count), bytes => file.extend(bytes))
 }
 
@@ -218,7 +218,7 @@ test "blocks on either side of 4 GiB record their whole positions, and come back
     packed = sender.pack(edit report, block)
     expect packed[12..20] == u64(start + 10 * number).le_bytes()
 
-    var source = Source { rest: packed }
+    var source = MemoryInput { rest: packed }
     expect receiver.read_block(count => source.read(count)) == block
   }
 }
@@ -228,7 +228,7 @@ test "a block that's out of place by just 4 GiB is refused" {
   (made_at, read_at) = each((7, (1 << 32) + 7), ((1 << 32) + 7, 7), (1 << 32, 1 << 33))
   var sender = progress_at(made_at), receiver = progress_at(read_at), report: Report? = none
   packed = sender.pack(edit report, noise(each(0, 10)))
-  var source = Source { rest: packed }
+  var source = MemoryInput { rest: packed }
   expect receiver.read_block(count => source.read(count)) fails BadArchive(:damaged)
 }
 
@@ -262,7 +262,7 @@ test "a made-up payload is refused" (version: Version, payload: List<u8>, extra:
 // even if some bits were never recorded.
 test "a report covers every block, and doesn't change the archive" {
   file = prose(3000)
-  var source = Source { rest: file }, packed = List<u8>(), report: Report? = Report()
+  var source = MemoryInput { rest: file }, packed = List<u8>(), report: Report? = Report()
   sizes = compress(
     min_memory,
     edit report,
@@ -310,7 +310,7 @@ fn sample_catalog() -> List<u8> {
   ])
 }
 
-fn Unpacker.read_file(edit self, start: Size, size: Size, edit source: Source) -> List<u8> {
+fn Unpacker.read_file(edit self, start: Size, size: Size, edit source: MemoryInput) -> List<u8> {
   var file = List<u8>()
   while file.size < size {
     file.append(@piece(start + file.size, start + size, n => source.read(n)))
@@ -321,7 +321,7 @@ fn Unpacker.read_file(edit self, start: Size, size: Size, edit source: Source) -
 
 // Returns each entry's contents.
 fn unpack_folder(packed: [u8]) -> List<List<u8>> {
-  var source = Source { rest: packed }
+  var source = MemoryInput { rest: packed }
   var (catalog, unpacker) = open_folder(max_memory, n => source.read(n))
   files = catalog.items.map(item => unpacker.read_file(item.start, item.entry.size(), edit source))
   unpacker.finish(n => source.read(n))
@@ -338,7 +338,7 @@ test "the catalog and a single file need no block after their own" {
   contents = mixed_sample()
   parts = pack_apart(contents, 40, catalog: sample_catalog())
   packed = parts.join([])
-  var source = Source { rest: packed }
+  var source = MemoryInput { rest: packed }
   var (catalog, unpacker) = open_folder(max_memory, n => source.read(n))
   expect catalog.encode() == sample_catalog() and source.rest == parts.last_items(5).join([])
 

@@ -13,7 +13,7 @@ pub fn round_trips(header: Header, blocks: [Block], take report: Report?, next: 
   claim result
 
   start = header.encode() + next
-  var source = Source { rest: start }
+  var source = MemoryInput { rest: start }
   var sender = Progress(header)
   var receiver = read_header(
     header.memory,
@@ -30,7 +30,7 @@ pub fn round_trips(header: Header, blocks: [Block], take report: Report?, next: 
 
     packed = sender.pack(edit report, block)
     input = packed[..] + next
-    var later = Source { rest: input }
+    var later = MemoryInput { rest: input }
     spec split = sender.version.block_header_size()
     prove input[split..][..packed.size - split] == packed[split..]
     restored = receiver.read_block(count => later.read(count)) catch _ { return false }
@@ -78,16 +78,16 @@ pub fn refuses_stray(
   }
 
   input = offered[..] + next
-  var source = Source { rest: input }
+  var source = MemoryInput { rest: input }
   prove input[..20] == offered[..20]
   _ = receiver.read_block(count => source.read(count)) catch _ { return true }
   false
 }
 
 // An input that's held in memory.
-type Source { rest: [u8] }
+type MemoryInput { rest: [u8] }
 
-fn Source.read(edit self, count: Size) -> List<u8> {
+fn MemoryInput.read(edit self, count: Size) -> List<u8> {
   piece = copy @rest.first_items(count)
   @rest = @rest[piece.size..]
   piece

@@ -94,14 +94,15 @@ pub fn reads_back(entry: Entry, next: [u8]) -> Bool {
   claim result
 
   input = entry.encode() + next
-  var source = Source { rest: input }
+  var source = StrictInput { rest: input }
   decoded = Entry.decode(entry.path.size, count => source.read(count)) catch _ { return false }
   decoded == entry and source.rest == next
 }
 
-type Source { rest: [u8] }
+// An input that's held in memory, and that fails if it's asked for more than it has.
+type StrictInput { rest: [u8] }
 
-fn Source.read(edit self, count: Size) -> List<u8> fails BadArchive {
+fn StrictInput.read(edit self, count: Size) -> List<u8> fails BadArchive {
   if count > @rest.size { fail :truncated }
   piece = copy @rest[..count]
   @rest = @rest[count..]

@@ -3,7 +3,7 @@
 part of main
 
 // These are all reported, so that one run finds everything that's in the way.
-data BadFolder { problems: List<Text> }
+data BadInput { problems: List<Text> }
 
 fn compress_folder(
   path: Path,
@@ -67,7 +67,7 @@ fn Survey.of(
   archived: read Catalog? = none,
 ) -> Survey {
   details = file_details.metadata_of(top)
-  attributes = attributes_of(details) else fail BadFolder { problems: [about(top, "", bad_time)] }
+  attributes = attributes_of(details) else fail BadInput { problems: [about(top, "", bad_time)] }
   var survey = Survey { catalog: Catalog(attributes), removes }
   survey.limits[limit_of(details)] = ""
 
@@ -84,7 +84,7 @@ fn Survey.of(
     }
   }
 
-  if not survey.problems.is_empty() { fail BadFolder { problems: survey.problems } }
+  if not survey.problems.is_empty() { fail BadInput { problems: survey.problems } }
   survey
 }
 
@@ -190,7 +190,7 @@ fn Survey.compare(self, top: io.Folder, later: Survey) {
     }
   }
 
-  if not problems.is_empty() { fail BadFolder { problems } }
+  if not problems.is_empty() { fail BadInput { problems } }
 
   for limit, path in later.limits {
     if not @covers(limit) { fail top.error(path, :changed) }

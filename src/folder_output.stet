@@ -20,13 +20,13 @@ fn Packed.copy_file(edit self, item: Item, write: fn([u8]) fails io.Error) {
 fn Packed.finish(edit self) { @unpacker.finish(count => @input.read(count)) }
 
 fn decompress_folder(take input: Input, options: Decompress) {
-  source = input.source()
+  access = input.access()
   (catalog, unpacker) = archive.open_folder(options.max_memory.size, count => input.read(count))
   var packed = Packed { input, unpacker }
   output = options.output.path()
   only = options.only else return write_folder(
     output,
-    source,
+    access,
     catalog.top,
     catalog.items,
     edit packed,
@@ -38,11 +38,11 @@ fn decompress_folder(take input: Input, options: Decompress) {
   match item.entry.kind {
     :link(_) => fail BadChoice.link
     :folder => {
-      write_folder(output, source, attributes, catalog.below(item.entry.path), edit packed, :part)
+      write_folder(output, access, attributes, catalog.below(item.entry.path), edit packed, :part)
     }
     :file(_) => write_output(
       options.input.path(),
-      source,
+      access,
       output,
       options.force,
       write => packed.copy_file(item, write),
@@ -68,7 +68,7 @@ type Extent = whole_archive | part
 // Makes a new folder, whole or not at all. Until then it's in one that only this user can enter.
 fn write_folder(
   named: Path?,
-  source: Source,
+  access: Access,
   top: Attributes,
   items: [Item],
   edit packed: Packed,
@@ -90,7 +90,7 @@ fn write_folder(
   _ = ProcessControl.umask(0o077)
   disk = try_disk(output)
   var mode: privacy.Mode = disk.fixed_mode else top.mode
-  for limit in source.limits() {
+  for limit in access.usual_limits() {
     mode = privacy.narrowed_folder_mode(Permissions { mode, group: disk.group }, limit)
   }
 

@@ -77,7 +77,7 @@ fn Input.details(self) -> unix.Metadata? {
   file_details.metadata("/dev/stdin", follow: true)
 }
 
-fn Input.source(self) -> Source {
+fn Input.access(self) -> Access {
   details = @details() else return :pipe
   match details.kind {
     :pipe => :pipe

@@ -16,7 +16,7 @@ import ./entries { Attributes, Entry, Kind }
 import ./framing { BadArchive }
 import ./listing
 import ./memory
-import ./privacy { Permissions, Source }
+import ./privacy { Permissions, Access }
 import ./report { Report }
 import ./stamps { Stamp }
 import ./stopping { stop_if_canceled, stop_signals }
@@ -58,8 +58,8 @@ fn compress(options: Compress) {
 fn compress_file(options: Compress, original: Original?, edit accounts: Report?) -> archive.Sizes {
   var input = Input.open(options.input.path()), sizes = archive.Sizes { file: 0, archive: 0 }
   var reading = Reading.unbegun
-  source = input.source()
-  write_output(options.input.path(), source, options.output.path(), options.force, write => {
+  access = input.access()
+  write_output(options.input.path(), access, options.output.path(), options.force, write => {
     sizes = archive.compress(options.memory.size, edit accounts, count => {
       block = input.read_one_version(edit reading, count)
       if original is some(first) and input.file is some(opened) { first.check(opened) }
@@ -81,15 +81,15 @@ fn decompress(options: Decompress) {
 
   if options.only is not none or input.holds_folder() { return decompress_folder(input, options) }
 
-  source = input.source()
-  write_output(options.input.path(), source, options.output.path(), options.force, write => {
+  access = input.access()
+  write_output(options.input.path(), access, options.output.path(), options.force, write => {
     archive.decompress(options.max_memory.size, count => input.read(count), write)
   })
 }
 
 fn list(options: Listing) {
   var input = Input.open(options.input.path())
-  write_output(options.input.path(), input.source(), none, force: false, write => {
+  write_output(options.input.path(), input.access(), none, force: false, write => {
     (catalog, _) = archive.open_folder(options.max_memory.size, count => input.read(count))
     for item in catalog.items { write(listing.line(item.entry)) }
   })
@@ -128,7 +128,7 @@ fn run(command: Command) -> u8 {
         for problem in left.problems { warn(problem) }
         complain(2, "the archive is saved, but --remove couldn't remove the input")
       }
-      BadFolder(folder) => {
+      BadInput(folder) => {
         for problem in folder.problems { warn(problem) }
         2
       }

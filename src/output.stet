@@ -41,7 +41,7 @@ fn is_descriptor(path: Path) -> Bool {
 // of the usual ones. With `needs_file`, a stream is refused.
 fn write_output<E>(
   input: Path?,
-  source: Source,
+  access: Access,
   output: Path?,
   force: Bool,
   fill: fn(fn([u8]) fails io.Error) fails E | BadArchive | io.Error,
@@ -51,7 +51,7 @@ fn write_output<E>(
   // There are two ways to write, and neither starts until the output is checked.
   claim never uses files except [files.read, io.save_or_print, save_with, obstacle_to_removing]
   claim before save_with(saved, replaces, kept_to, _, _) {
-    last check_output(output: saved) returned _ and replaces == force and kept_to == source
+    last check_output(output: saved) returned _ and replaces == force and kept_to == access
   }
 
   claim if succeeds and needs_file { save_with returned _ }
@@ -65,7 +65,7 @@ fn write_output<E>(
 
   target = check_output(input, output, force)
   if output is some(path) and target is not :stream and not (force and is_descriptor(path)) {
-    save_with(path, force, source, fill, restored) catch io.Error { reason: :exists, .. } {
+    save_with(path, force, access, fill, restored) catch io.Error { reason: :exists, .. } {
       fail BadOutput.exists
     }
 
@@ -94,7 +94,7 @@ fn write_output<E>(
 fn save_with<E>(
   output: Path,
   force: Bool,
-  source: Source,
+  access: Access,
   fill: fn(fn([u8]) fails io.Error) fails E | io.Error,
   restored: Attributes?,
 ) {
@@ -115,7 +115,7 @@ fn save_with<E>(
   folder = open_folder_of(path)
 
   // A new file is narrow from the start, since whoever opens it now can read it later.
-  var limits = source.limits()
+  var limits = access.usual_limits()
   var mode: privacy.Mode? = if restored is none { none } else { 0o600 }
   for input in limits {
     mode = privacy.narrowed_mode(Permissions { ..input, mode: mode else 0o666 }, input)
@@ -125,8 +125,8 @@ fn save_with<E>(
   var draft = create_draft(folder, path, overwrite, mode)
 
   {
-    if force and wrong_owner(draft, source) is some(inherited) {
-      limits = source.permissions()  // That owner chose the mode, so even a device's counts.
+    if force and wrong_owner(draft, access) is some(inherited) {
+      limits = access.takeover_limits()
       start_over(edit draft, folder, path, inherited, limits)
     }
 
@@ -176,9 +176,9 @@ fn create_draft(
 }
 
 // If a draft belongs to someone else who may not have the output, returns its mode and group.
-fn wrong_owner(draft: io.File, source: Source) -> Permissions? {
+fn wrong_owner(draft: io.File, access: Access) -> Permissions? {
   details = file_details.metadata_of(draft)
-  if details.user == Process.user() or source.may_go_to(details.user) { return none }
+  if details.user == Process.user() or access.may_go_to(details.user) { return none }
   Permissions.of(details)
 }
 

@@ -14,14 +14,22 @@ const for_others = 0o006
 const for_group = 0o060
 const for_owner = 0o600
 
-// What an output is made from. A folder has a limit for itself, and for each file and folder in it.
-pub type Source =
+// Who owns an input and who may use it. A folder has a limit for itself, and for each file and
+// folder in it.
+pub type Access =
   | pipe
   | file(owner: Int, permissions: Permissions)
   | device(owner: Int, permissions: Permissions)
   | folder(limits: List<Permissions>)
 
-pub fn Source.permissions(self) -> List<Permissions> {
+// What an output is narrowed by, unless it's taken over. A device doesn't count.
+pub fn Access.usual_limits(self) -> List<Permissions> {
+  if self is :device(_, _) { [] } else { @takeover_limits() }
+}
+
+// What decides whether a replaced file is taken over from its owner, and narrows it if so. That
+// owner chose its mode, so here even a device counts.
+pub fn Access.takeover_limits(self) -> List<Permissions> {
   match self {
     :pipe => []
     :file(_, permissions) | :device(_, permissions) => [permissions]
@@ -29,13 +37,8 @@ pub fn Source.permissions(self) -> List<Permissions> {
   }
 }
 
-// What an output is usually narrowed by.
-pub fn Source.limits(self) -> List<Permissions> {
-  if self is :device(_, _) { [] } else { @permissions() }
-}
-
 // Whether a file that the output replaces may keep this owner, who can read it whatever its mode.
-pub fn Source.may_go_to(self, user: Int) -> Bool {
+pub fn Access.may_go_to(self, user: Int) -> Bool {
   // They own the input, or else they can read all of it, whatever groups they're in.
   claim every groups: [Int] {
     if result {
@@ -48,7 +51,7 @@ pub fn Source.may_go_to(self, user: Int) -> Bool {
   }
 
   if self is :file(owner, _) | :device(owner, _) and owner == user { return true }
-  @permissions().all(input => input.mode & 0o444 == 0o444)
+  @takeover_limits().all(input => input.mode & 0o444 == 0o444)
 }
 
 // Returns the output's mode, less the rights to read or write that the input withholds.

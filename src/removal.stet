@@ -108,7 +108,7 @@ fn Original.check(self, opened: any file_details.Opened) {
 
 fn Original.check_no_obstacle(self, details: unix.Metadata) {
   why = obstacle_to_removing(@parent, @name, details) else return
-  fail BadFolder { problems: ["\"{@path.display()}\": {why}"] }
+  fail BadInput { problems: ["\"{@path.display()}\": {why}"] }
 }
 
 fn Original.check_name(self, name: [u8], stamp: Stamp) {
@@ -150,7 +150,7 @@ fn Original.remove(self, tree: Tree?) {
       remove_unchanged(@parent, name, stamp) catch reason { fail io.error(@path, reason) }
     } catch failure {
       var problems: List<Text> = match failure {
-        BadFolder(folder) => folder.problems
+        BadInput(folder) => folder.problems
         BadOutput(problem) => [problem.message]
         io.Error(problem) => ["{problem}"]
       }
