@@ -160,12 +160,8 @@ fn try_disk(output: Path) -> NewFiles {
   asked = 0o500
   folder = open_folder_of(output)
   draft = create_draft(folder, output, :nothing, asked)
-  details = file_details.metadata_of(draft) catch failure {
-    _ = Disk.unlink(draft.handle)
-    fail failure
-  }
-
-  if Disk.unlink(draft.handle) is :failed(reason) { fail draft.error(reason) }
+  details = discard_on_failure(draft, () => file_details.metadata_of(draft))
+  unlink_draft(draft)
   if details.mode & ~asked == 0 { return NewFiles { group: details.group, fixed_mode: none } }
 
   // Its folders may have another mode than its files.

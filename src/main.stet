@@ -1,5 +1,5 @@
 // The cmc command. This is the only module that touches files.
-part folder_input, folder_output, input, output, removal
+part draft, folder_input, folder_output, input, output, removal
 
 import cli
 import error
