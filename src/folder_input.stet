@@ -206,15 +206,7 @@ fn Survey.compare(self, top: io.Folder, later: Survey) {
 }
 
 // Reads a survey's files as one stream. It's `offset` bytes into item number `item`.
-type Contents { item: Size = 0, offset: Size = 0, opened: OpenedFile? = none }
-
-// A file, and how it was before any of it was read.
-type OpenedFile { file: io.File, first: unix.Metadata }
-
-fn OpenedFile.of(take file: io.File) -> OpenedFile {
-  first = file_details.metadata_of(file)
-  OpenedFile { file, first }
-}
+type Contents { item: Size = 0, offset: Size = 0, opened: (io.File, Watch)? = none }
 
 // Returns the next `count` bytes, or fewer after the last file.
 fn Contents.read(edit self, top: io.Folder, survey: Survey, count: Size) -> List<u8> {
@@ -223,23 +215,30 @@ fn Contents.read(edit self, top: io.Folder, survey: Survey, count: Size) -> List
     stop_if_canceled(top.name)
     if item.entry.kind is :file(size) {
       path = system.decode_file_name(item.entry.path)
-      OpenedFile { file, first } = (@opened.take() else OpenedFile.of(top.open(path)))
+      (file, watch) = @opened.take() else open_watched_in(top, path)
       wanted = min(count - bytes.size, size - @offset)
+
+      // The catalog has given its size already, so it can't have shrunk, even before its watch.
       bytes.append(file.read_exact(@offset, wanted) else fail file.error(:changed))
 
       details = file_details.metadata_of(file)
-      if not stamps.is_same_version(first, details) { fail file.error(:changed) }
+      watch.check(file.name, details)
+
+      // The archive's mode is settled too, so what's now too private for it can't go in.
       if not survey.covers(limit_of(details)) { fail file.error(:changed) }
+
+      // With --remove, it has to be the very file that's going to be removed.
       if survey.stamps.get(path) is some(stamp) and not stamp.matches(details) {
         fail file.error(:changed)
       }
 
       @offset += wanted
       if @offset < size {
-        @opened = OpenedFile { file, first }
+        @opened = (file, watch)
         break
       }
 
+      // Nor can it hold more than the catalog says, since the rest would be left out.
       if file.read_exact(size, 1) is not none { fail file.error(:changed) }
     }
 
@@ -248,4 +247,10 @@ fn Contents.read(edit self, top: io.Folder, survey: Survey, count: Size) -> List
   }
 
   bytes
+}
+
+fn open_watched_in(top: io.Folder, path: Str) -> (io.File, Watch) {
+  file = top.open(path)
+  watch = Watch.of(file_details.metadata_of(file))
+  (file, watch)
 }

@@ -2,12 +2,23 @@
 part of main
 
 // An open file or stream. With no `file`, it's standard input.
-type Input { file: io.File?, reader: io.Reader }
+type Input { file: io.File?, reader: io.Reader, watching: Watching }
 
+// A watch only lasts from a regular file's first read to its last.
+type Watching = off | due | on(Watch) | ended
+
+// An archive isn't watched, since it has checksums.
 fn Input.open(path: Path?) -> Input {
   file = if path is some(named) { io.open(named) } else { none }
   reader = reader_of(file)
-  Input { file, reader }
+  Input { file, reader, watching: :off }
+}
+
+// If it's a regular file, reading it fails once it has changed.
+fn Input.open_watched(path: Path?) -> Input {
+  var input = Input.open(path)
+  input.watching = :due
+  input
 }
 
 fn reader_of(file: io.File?) -> io.Reader {
@@ -17,51 +28,39 @@ fn reader_of(file: io.File?) -> io.Reader {
 // Returns the next `count` bytes, or fewer at the end of the input.
 fn Input.read(edit self, count: Size) -> List<u8> {
   stop_if_canceled(@reader.name)
-  _ = @reader.fill(count)
-  @take_buffered(count)
-}
+  if @watching is :due { @begin_watch() }
+  match @watching {
+    :off | :due => _ = @reader.fill(count)
+    :on(watch) => @fill_watched(watch, count)
+    :ended => {}
+  }
 
-fn Input.take_buffered(edit self, count: Size) -> List<u8> {
   bytes = copy @reader.buffered().first_items(count)
   @reader.skip(bytes.size)
   bytes
 }
 
-// How far an input has been read. A regular file was as `first` has it before the first read.
-type Reading = unbegun | stream | regular(first: unix.Metadata) | ended
-
-// Like `read`, but fails if a regular file changes between its first read and its last.
-fn Input.read_one_version(edit self, edit reading: Reading, count: Size) -> List<u8> {
-  stop_if_canceled(@reader.name)
-  if reading is :unbegun {
-    reading = if @details() is some(first) and first.kind is :file {
-      :regular(first)
-    } else {
-      :stream
-    }
-
-    // A reader stops at the size that its file had when the reader was made.
-    @reader = reader_of(@file)
+fn Input.begin_watch(edit self) {
+  @watching = if @details() is some(first) and first.kind is :file {
+    :on(Watch.of(first))
+  } else {
+    :off
   }
 
-  if reading is :stream { return @read(count) }
-  if reading is :regular(first) {
-    // One more byte shows whether this is the last read.
-    found = @reader.fill(count + 1) catch failure {
-      @check_version(first)
-      fail failure
-    }
-
-    @check_version(first)
-    if found <= count { reading = :ended }
-  }
-
-  @take_buffered(count)
+  // A reader stops at the size that its file had when the reader was made.
+  @reader = reader_of(@file)
 }
 
-fn Input.check_version(self, first: unix.Metadata) {
-  if @details() is some(now) and stamps.is_same_version(first, now) { return }
-  fail io.Error { path: @reader.name, reason: :changed }
+fn Input.fill_watched(edit self, watch: Watch, count: Size) {
+  // One more byte shows whether this is the last read.
+  found = @reader.fill(count + 1) catch failure {
+    // The reader calls a file that has shrunk busy.
+    watch.check(@reader.name, @details())
+    fail failure
+  }
+
+  watch.check(@reader.name, @details())
+  if found <= count { @watching = :ended }
 }
 
 // Looks at the header, and leaves it to be read. Whoever reads it reports any damage.

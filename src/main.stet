@@ -11,6 +11,7 @@ import system { EntryMetadata }
 import unix
 import ./archive
 import ./catalog { Catalog, Item }
+import ./changes { Stamp, Watch }
 import ./command_line { Command, Compress, Decompress, Listing }
 import ./entries { Attributes, Entry, Kind }
 import ./framing { BadArchive }
@@ -18,7 +19,6 @@ import ./listing
 import ./memory
 import ./privacy { Permissions, Access }
 import ./report { Report }
-import ./stamps { Stamp }
 import ./stopping { stop_if_canceled, stop_signals }
 
 // Files are only changed by these, whose own claims say when.
@@ -56,12 +56,12 @@ fn compress(options: Compress) {
 }
 
 fn compress_file(options: Compress, original: Original?, edit accounts: Report?) -> archive.Sizes {
-  var input = Input.open(options.input.path()), sizes = archive.Sizes { file: 0, archive: 0 }
-  var reading = Reading.unbegun
+  var input = Input.open_watched(options.input.path())
+  var sizes = archive.Sizes { file: 0, archive: 0 }
   access = input.access()
   write_output(options.input.path(), access, options.output.path(), options.force, write => {
     sizes = archive.compress(options.memory.size, edit accounts, count => {
-      block = input.read_one_version(edit reading, count)
+      block = input.read(count)
       if original is some(first) and input.file is some(opened) { first.check(opened) }
       block
     }, write)

@@ -1,15 +1,24 @@
 // Tells whether a file, folder or link has changed during the run.
+import io
 import system { FileKind, FileTime }
 import unix
 
-// Whether an open file has kept its contents, as far as its size and time show. It may have got
-// another name or mode.
-pub fn is_same_version(first: unix.Metadata, now: unix.Metadata) -> Bool {
-  now.size == first.size and now.modified == first.modified
+// An open regular file's size and time, from before its first read. Every run keeps one on each
+// file while it reads it, so that an archive never holds parts of two versions.
+pub type Watch { size: Int, modified: FileTime }
+
+pub fn Watch.of(first: unix.Metadata) -> Watch {
+  Watch { size: first.size, modified: first.modified }
 }
 
-// For --remove, which has to be surer. A folder's size and times are left out, since removing its
-// entries changes them.
+// Call this after each read. The file may have got another name or mode.
+pub fn Watch.check(self, name: Str, now: unix.Metadata?) {
+  if now is some(details) and self == Watch.of(details) { return }
+  fail io.Error { path: name, reason: :changed }
+}
+
+// Only --remove keeps these, since it has to be surer, and for the whole run. A folder's size and
+// times are left out, since removing its entries changes them.
 pub type Stamp {
   kind: FileKind,
   device: Int,
