@@ -5,47 +5,15 @@ part of main
 // These are all reported, so that one run finds everything that's in the way.
 data BadInput { problems: List<Text> }
 
-fn compress_folder(
-  path: Path,
-  options: Compress,
-  original: Original?,
-  edit accounts: Report?,
-) -> archive.Sizes {
-  output = options.output.path()
+// Refuses an output whose name is inside the folder. It may also be in there by a hard link, or by
+// the shell's `>`, so this returns what has that name now, for a survey to look out for.
+fn check_outside(folder: Path, output: Path?, force: Bool) -> unix.Metadata? {
   if output is some(named) and not is_descriptor(named) {
-    destination = if options.force { file_details.resolve_link(named) } else { named }
-    if io.is_within(destination, path) { fail BadOutput.inside }
+    destination = if force { file_details.resolve_link(named) } else { named }
+    if io.is_within(destination, folder) { fail BadOutput.inside }
   }
 
-  // It may also be in there by a hard link, or by the shell's `>`.
-  old_output = file_details.metadata(output else "/dev/stdout", follow: true)
-  top = if options.remove { io.Folder.open_to_edit(path) } else { io.Folder.open_to_read(path) }
-  survey = Survey.of(top, old_output, options.remove)
-  for message in survey.skipped { warn(message) }
-
-  var contents = Contents {}, sizes = archive.Sizes { file: 0, archive: 0 }
-  write_output(path, :folder(survey.limits.keys()), output, options.force, write => {
-    sizes = archive.compress(
-      options.memory.size,
-      edit accounts,
-      count => {
-        block = contents.read(top, survey, count)
-
-        // This comes before the archive's end, so that a failed run's stream doesn't have one.
-        if block.is_empty() {
-          survey.compare(top, Survey.of(top, old_output, options.remove, archived: survey.catalog))
-          if original is some(first) { first.check(top) }
-        }
-
-        block
-      },
-      write,
-      catalog: survey.catalog.encode(),
-    )
-  }, needs_file: options.remove)
-
-  if original is some(first) { first.remove(Tree { top: take top, survey }) }
-  sizes
+  file_details.metadata(output else "/dev/stdout", follow: true)
 }
 
 // What's in a folder.
@@ -172,6 +140,8 @@ fn limit_of(details: unix.Metadata) -> Permissions {
 }
 
 fn about(top: io.Folder, path: Str, remark: Str) -> Text { "\"{top.name_of(path)}\": {remark}" }
+
+fn Survey.access(self) -> Access { :folder(@limits.keys()) }
 
 // Whether an archive that's been narrowed by this survey is private enough for `limit` too.
 fn Survey.covers(self, limit: Permissions) -> Bool {

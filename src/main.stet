@@ -1,5 +1,5 @@
 // The cmc command. This is the only module that touches files.
-part draft, folder_input, folder_output, input, output, removal
+part compressing, draft, folder_input, folder_output, input, output, removal
 
 import cli
 import error
@@ -16,7 +16,7 @@ import ./command_line { Command, Compress, Decompress, Listing }
 import ./entries { Attributes, Entry, Kind }
 import ./framing { BadArchive }
 import ./listing
-import ./memory
+import ./memory { Memory }
 import ./privacy { Permissions, Access }
 import ./report { Report }
 import ./stopping { stop_if_canceled, stop_signals }
@@ -34,42 +34,6 @@ claim never uses files except [
 
 // The input isn't touched until the archive is in a file, and that's been synced under its name.
 claim before Original.remove(_, _) { save_with returned _ }
-
-fn compress(options: Compress) {
-  claim if not options.remove { Original.remove never called }
-  claim if succeeds and options.remove { Original.remove returned _ }
-
-  original = if options.remove {
-    Original.of(options.input.path(), options.output.path())
-  } else {
-    none
-  }
-
-  var accounts: Report? = if options.report { Report() } else { none }
-  sizes = if options.input.path() is some(path) and io.stat(path)?.kind is some(:folder) {
-    compress_folder(path, options, original, edit accounts)
-  } else {
-    compress_file(options, original, edit accounts)
-  }
-
-  if accounts is some(finished) { io.print_error(finished.text(sizes.file, sizes.archive)) }
-}
-
-fn compress_file(options: Compress, original: Original?, edit accounts: Report?) -> archive.Sizes {
-  var input = Input.open_watched(options.input.path())
-  var sizes = archive.Sizes { file: 0, archive: 0 }
-  access = input.access()
-  write_output(options.input.path(), access, options.output.path(), options.force, write => {
-    sizes = archive.compress(options.memory.size, edit accounts, count => {
-      block = input.read(count)
-      if original is some(first) and input.file is some(opened) { first.check(opened) }
-      block
-    }, write)
-  }, needs_file: options.remove)
-
-  if original is some(first) { first.remove(none) }
-  sizes
-}
 
 fn decompress(options: Decompress) {
   var input = Input.open(options.input.path())

@@ -1,0 +1,112 @@
+// The compress command. It has a function for a file and one for a folder, and the same again with
+// --remove, so that each shows the checks that it makes.
+part of main
+
+fn compress(options: Compress) {
+  claim if not options.remove { Original.remove never called }
+  claim if succeeds and options.remove { Original.remove returned _ }
+
+  var packer = Packer {
+    memory: options.memory.size,
+    report: if options.report { Report() } else { none },
+  }
+
+  if options.remove {
+    original = Original.of(options.input.path(), options.output.path())
+    if is_folder(original.path) {
+      compress_and_remove_folder(original, options, edit packer)
+    } else {
+      compress_and_remove_file(original, options, edit packer)
+    }
+  } else if options.input.path() is some(path) and is_folder(path) {
+    compress_folder(path, options, edit packer)
+  } else {
+    compress_file(options.input.path(), options, edit packer)
+  }
+
+  if packer.report is some(report) {
+    io.print_error(report.text(packer.sizes.file, packer.sizes.archive))
+  }
+}
+
+fn is_folder(path: Path) -> Bool { io.stat(path)?.kind is some(:folder) }
+
+fn compress_file(path: Path?, options: Compress, edit packer: Packer) {
+  var input = Input.open_watched(path)
+  write_output(path, input.access(), options.output.path(), options.force, write => {
+    packer.pack(count => input.read(count), write)
+  })
+}
+
+fn compress_and_remove_file(original: Original, options: Compress, edit packer: Packer) {
+  var input = Input.open_watched(original.path)
+  write_output(original.path, input.access(), options.output.path(), options.force, write => {
+    packer.pack(count => {
+      block = input.read(count)
+      original.check(input.file else panic("it was opened by its name"))
+      block
+    }, write)
+  }, needs_file: true)
+
+  original.remove(none)
+}
+
+fn compress_folder(path: Path, options: Compress, edit packer: Packer) {
+  old_output = check_outside(path, options.output.path(), options.force)
+  top = io.Folder.open_to_read(path)
+  survey = Survey.of(top, old_output, removes: false)
+  for message in survey.skipped { warn(message) }
+
+  write_output(path, survey.access(), options.output.path(), options.force, write => {
+    packer.pack_folder(top, survey, write, last_look: () => {
+      survey.compare(top, Survey.of(top, old_output, removes: false, archived: survey.catalog))
+    })
+  })
+}
+
+fn compress_and_remove_folder(original: Original, options: Compress, edit packer: Packer) {
+  old_output = check_outside(original.path, options.output.path(), options.force)
+  top = io.Folder.open_to_edit(original.path)
+  survey = Survey.of(top, old_output, removes: true)
+  write_output(original.path, survey.access(), options.output.path(), options.force, write => {
+    packer.pack_folder(top, survey, write, last_look: () => {
+      survey.compare(top, Survey.of(top, old_output, removes: true))
+      original.check(top)
+    })
+  }, needs_file: true)
+
+  original.remove(Tree { top: take top, survey })
+}
+
+// Makes one archive, and keeps what's needed to report on it.
+type Packer {
+  memory: Memory,
+  report: Report?,
+  sizes: archive.Sizes = archive.Sizes { file: 0, archive: 0 },
+}
+
+fn Packer.pack<E>(
+  edit self,
+  read: fn(Size) -> List<u8> fails E,
+  write: fn([u8]) fails E,
+  catalog: [u8]? = none,
+) {
+  @sizes = archive.compress(@memory, edit @report, read, write, catalog: catalog)
+}
+
+fn Packer.pack_folder<E>(
+  edit self,
+  top: io.Folder,
+  survey: Survey,
+  write: fn([u8]) fails io.Error,
+  last_look: fn() fails E,
+) {
+  var contents = Contents {}
+  @pack(count => {
+    block = contents.read(top, survey, count)
+
+    // This comes before the archive's end, so that a failed run's stream doesn't have one.
+    if block.is_empty() { last_look() }
+    block
+  }, write, survey.catalog.encode())
+}
