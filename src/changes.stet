@@ -1,4 +1,16 @@
 // Tells whether a file, folder or link has changed during the run.
+//
+// Every run of `compress` checks
+//   a regular file, after each read   by its Watch, in `Input.read` or `Contents.read`
+//   a folder's file, at those times   against the survey's size and limits, in `Contents.read`
+//   a folder, after its last file     against the whole survey, in `Survey.compare`
+//
+// Only --remove also checks, by a Stamp
+//   a folder's file, after each read  in `compress_and_remove_folder`
+//   INPUT, before the archive's end   in `Original.check`, and a single file after each block too
+//   a folder's entries, at that time  in `Inventory.check`, which also refuses a new one
+//   all of it, once that's saved      in `Original.remove`, before anything goes
+//   each entry, just before it goes   in `remove_unchanged`
 import io
 import system { FileKind, FileTime }
 import unix

@@ -54,28 +54,43 @@ fn compress_and_remove_file(original: Original, options: Compress, edit packer: 
 fn compress_folder(path: Path, options: Compress, edit packer: Packer) {
   old_output = check_outside(path, options.output.path(), options.force)
   top = io.Folder.open_to_read(path)
-  survey = Survey.of(top, old_output, removes: false)
-  for message in survey.skipped { warn(message) }
-
-  write_output(path, survey.access(), options.output.path(), options.force, write => {
-    packer.pack_folder(top, survey, write, last_look: () => {
-      survey.compare(top, Survey.of(top, old_output, removes: false, archived: survey.catalog))
-    })
+  first = first_look(top, old_output)
+  write_output(path, first.survey.access(), options.output.path(), options.force, write => {
+    packer.pack_folder(
+      top,
+      first.survey,
+      write,
+      is_untouched: (_, _) => true,
+      look_again: () => last_look(top, old_output, first),
+    )
   })
 }
 
 fn compress_and_remove_folder(original: Original, options: Compress, edit packer: Packer) {
   old_output = check_outside(original.path, options.output.path(), options.force)
   top = io.Folder.open_to_edit(original.path)
-  survey = Survey.of(top, old_output, removes: true)
-  write_output(original.path, survey.access(), options.output.path(), options.force, write => {
-    packer.pack_folder(top, survey, write, last_look: () => {
-      survey.compare(top, Survey.of(top, old_output, removes: true))
-      original.check(top)
-    })
-  }, needs_file: true)
+  inventory = Inventory.of(top, old_output)
+  write_output(
+    original.path,
+    inventory.survey.access(),
+    options.output.path(),
+    options.force,
+    write => {
+      packer.pack_folder(
+        top,
+        inventory.survey,
+        write,
+        is_untouched: (path, details) => inventory.stamps[path].matches(details),
+        look_again: () => {
+          inventory.check(top, old_output)
+          original.check(top)
+        },
+      )
+    },
+    needs_file: true,
+  )
 
-  original.remove(Tree { top: take top, survey })
+  original.remove(Tree { top: take top, inventory })
 }
 
 // Makes one archive, and keeps what's needed to report on it.
@@ -99,14 +114,15 @@ fn Packer.pack_folder<E>(
   top: io.Folder,
   survey: Survey,
   write: fn([u8]) fails io.Error,
-  last_look: fn() fails E,
+  is_untouched: fn(Str, unix.Metadata) -> Bool,
+  look_again: fn() fails E,
 ) {
   var contents = Contents {}
   @pack(count => {
-    block = contents.read(top, survey, count)
+    block = contents.read(top, survey, count, is_untouched)
 
     // This comes before the archive's end, so that a failed run's stream doesn't have one.
-    if block.is_empty() { last_look() }
+    if block.is_empty() { look_again() }
     block
   }, write, survey.catalog.encode())
 }

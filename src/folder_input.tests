@@ -188,15 +188,17 @@ test "a folder's file is refused if it's rewritten partway through, and not befo
 ) with Fs, Disk, FileInfo, FileControl = system.FakeDisk.new() {
   top = io.Folder.open_or_create("top")
   for number, size in sizes { top.save("{number}", "a".repeat(size)) }
-  survey = Survey.of(top, none, removes: false)
+  survey = first_look(top, none).survey
   var contents = Contents {}, done = 0
-  for _ in 1..reads_before { done += contents.read(top, survey, count).size }
+  for _ in 1..reads_before {
+    done += contents.read(top, survey, count, (_, _) => true).size
+  }
 
   make_edit(:overwrite("b".repeat(sizes[1])), "top/1")
   if sizes[0] < done < sizes[0] + sizes[1] {
-    expect contents.read(top, survey, 24) fails io.Error { reason: :changed, .. }
+    expect contents.read(top, survey, 24, (_, _) => true) fails io.Error { reason: :changed, .. }
   } else {
     whole = concat(["a".repeat(sizes[0]), "b".repeat(sizes[1]), "a".repeat(sizes[2])])
-    expect contents.read(top, survey, 24) == whole[done..]
+    expect contents.read(top, survey, 24, (_, _) => true) == whole[done..]
   }
 }

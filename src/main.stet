@@ -1,5 +1,5 @@
 // The cmc command. This is the only module that touches files.
-part compressing, draft, folder_input, folder_output, input, output, removal
+part compressing, draft, folder_input, folder_output, input, inventory, output, removal, survey
 
 import cli
 import error

@@ -120,7 +120,7 @@ fn Original.details_at(self, name: [u8]) -> unix.Metadata {
 }
 
 // A folder, and all that its archive holds.
-type Tree { top: io.Folder, survey: Survey }
+type Tree { top: io.Folder, inventory: Inventory }
 
 // `tree` is none for a file.
 fn Original.remove(self, tree: Tree?) {
@@ -142,9 +142,9 @@ fn Original.remove(self, tree: Tree?) {
       stamp = if name == @name { @stamp } else { @stamp.renewed(@details_at(name)) }
       @check_name(name, stamp)
       @sync_parent()
-      if tree is some(Tree { top, survey }) {
-        survey.compare(top, Survey.of(top, none, removes: true))
-        remove_entries(top, survey, edit is_whole)
+      if tree is some(Tree { top, inventory }) {
+        inventory.check(top, output: none)
+        remove_entries(top, inventory, edit is_whole)
       }
 
       remove_unchanged(@parent, name, stamp) catch reason { fail io.error(@path, reason) }
@@ -190,14 +190,14 @@ fn Original.put_back(self, name: [u8]) -> Bool {
 }
 
 // It goes backward, so a folder follows its contents, and a file's first name is its last to go.
-fn remove_entries(top: io.Folder, survey: Survey, edit is_whole: Bool) {
+fn remove_entries(top: io.Folder, inventory: Inventory, edit is_whole: Bool) {
   var renewals = Map<Stamp, Stamp>()
-  for path in survey.stamps.keys().reversed() {
-    surveyed = survey.stamps[path]
+  for path in inventory.stamps.keys().reversed() {
+    surveyed = inventory.stamps[path]
     was_there = remove_entry(top, path, renewals.get(surveyed) else surveyed)
     is_whole = false
     if was_there
-        and survey.first_names.get(surveyed) is some(first_name)
+        and inventory.first_names.get(surveyed) is some(first_name)
         and file_details.metadata_in(top, first_name) is some(details) {
       renewals[surveyed] = surveyed.renewed(details)
     }
