@@ -11,17 +11,18 @@ fn compress(options: Compress) {
     report: if options.report { Report() } else { none },
   }
 
+  output = Output { path: options.output.path(), force: options.force }
   if options.remove {
-    original = Original.of(options.input.path(), options.output.path())
+    original = Original.of(options.input.path(), output.path)
     if is_folder(original.path) {
-      compress_and_remove_folder(original, options, edit packer)
+      compress_and_remove_folder(original, output, edit packer)
     } else {
-      compress_and_remove_file(original, options, edit packer)
+      compress_and_remove_file(original, output, edit packer)
     }
   } else if options.input.path() is some(path) and is_folder(path) {
-    compress_folder(path, options, edit packer)
+    compress_folder(path, output, edit packer)
   } else {
-    compress_file(options.input.path(), options, edit packer)
+    compress_file(options.input.path(), output, edit packer)
   }
 
   if packer.report is some(report) {
@@ -31,31 +32,29 @@ fn compress(options: Compress) {
 
 fn is_folder(path: Path) -> Bool { io.stat(path)?.kind is some(:folder) }
 
-fn compress_file(path: Path?, options: Compress, edit packer: Packer) {
+fn compress_file(path: Path?, output: Output, edit packer: Packer) {
   var input = Input.open_watched(path)
-  write_output(path, input.access(), options.output.path(), options.force, write => {
-    packer.pack(count => input.read(count), write)
-  })
+  write_output(input.source(), output, write => packer.pack(count => input.read(count), write))
 }
 
-fn compress_and_remove_file(original: Original, options: Compress, edit packer: Packer) {
+fn compress_and_remove_file(original: Original, output: Output, edit packer: Packer) {
   var input = Input.open_watched(original.path)
-  write_output(original.path, input.access(), options.output.path(), options.force, write => {
+  save_output(input.source(), output, write => {
     packer.pack(count => {
       block = input.read(count)
       original.check(input.file else panic("it was opened by its name"))
       block
     }, write)
-  }, needs_file: true)
+  })
 
   original.remove(none)
 }
 
-fn compress_folder(path: Path, options: Compress, edit packer: Packer) {
-  old_output = check_outside(path, options.output.path(), options.force)
+fn compress_folder(path: Path, output: Output, edit packer: Packer) {
+  old_output = check_outside(path, output)
   top = io.Folder.open_to_read(path)
   first = first_look(top, old_output)
-  write_output(path, first.survey.access(), options.output.path(), options.force, write => {
+  write_output(first.survey.source(path), output, write => {
     packer.pack_folder(
       top,
       first.survey,
@@ -66,29 +65,22 @@ fn compress_folder(path: Path, options: Compress, edit packer: Packer) {
   })
 }
 
-fn compress_and_remove_folder(original: Original, options: Compress, edit packer: Packer) {
-  old_output = check_outside(original.path, options.output.path(), options.force)
+fn compress_and_remove_folder(original: Original, output: Output, edit packer: Packer) {
+  old_output = check_outside(original.path, output)
   top = io.Folder.open_to_edit(original.path)
   inventory = Inventory.of(top, old_output)
-  write_output(
-    original.path,
-    inventory.survey.access(),
-    options.output.path(),
-    options.force,
-    write => {
-      packer.pack_folder(
-        top,
-        inventory.survey,
-        write,
-        is_untouched: (path, details) => inventory.stamps[path].matches(details),
-        look_again: () => {
-          inventory.check(top, old_output)
-          original.check(top)
-        },
-      )
-    },
-    needs_file: true,
-  )
+  save_output(inventory.survey.source(original.path), output, write => {
+    packer.pack_folder(
+      top,
+      inventory.survey,
+      write,
+      is_untouched: (path, details) => inventory.stamps[path].matches(details),
+      look_again: () => {
+        inventory.check(top, old_output)
+        original.check(top)
+      },
+    )
+  })
 
   original.remove(Tree { top: take top, inventory })
 }

@@ -52,7 +52,11 @@ fn Draft.open(
 ) -> Draft {
   limits = access.usual_limits()
   overwrite: system.Overwrite = if force { :writable } else { :nothing }
-  file = create_draft(folder, path, overwrite, first_mode(limits, is_restored))
+  mode = first_mode(limits, is_restored)
+  file = create_draft(folder, path, overwrite, mode) catch io.Error { reason: :exists, .. } {
+    fail BadOutput.exists
+  }
+
   if force and discard_on_failure(file, () => wrong_owner(file, access)) is some(inherited) {
     // It's no use changing the owner, who may have opened it already.
     discard_on_failure(file, () => unlink_draft(file))
@@ -145,6 +149,7 @@ fn Draft.publish(self) {
   @file.sync()
   match Disk.publish(@file.handle, even_if_canceled: false, stays_open: true) {
     :done => {}
+    :failed(:exists) => fail BadOutput.exists
     :failed(reason) => fail @file.error(reason)
     :canceled => fail @file.error(:canceled)
     else => fail @file.error(:other)

@@ -4,13 +4,13 @@ part of main
 
 // Refuses an output whose name is inside the folder. It may also be in there by a hard link, or by
 // the shell's `>`, so this returns what has that name now, for a survey to look out for.
-fn check_outside(folder: Path, output: Path?, force: Bool) -> unix.Metadata? {
-  if output is some(named) and not is_descriptor(named) {
-    destination = if force { file_details.resolve_link(named) } else { named }
+fn check_outside(folder: Path, output: Output) -> unix.Metadata? {
+  if output.path is some(named) and not is_descriptor(named) {
+    destination = if output.force { file_details.resolve_link(named) } else { named }
     if io.is_within(destination, folder) { fail BadOutput.inside }
   }
 
-  file_details.metadata(output else "/dev/stdout", follow: true)
+  file_details.metadata(output.path else "/dev/stdout", follow: true)
 }
 
 // What a run without --remove finds at its start. It has a message for each entry that's left out.

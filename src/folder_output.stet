@@ -19,14 +19,13 @@ fn Packed.copy_file(edit self, item: Item, write: fn([u8]) fails io.Error) {
 
 fn Packed.finish(edit self) { @unpacker.finish(count => @input.read(count)) }
 
-fn decompress_folder(take input: Input, options: Decompress) {
-  access = input.access()
+fn decompress_folder(take input: Input, output: Output, options: Decompress) {
+  source = input.source()
   (catalog, unpacker) = archive.open_folder(options.max_memory.size, count => input.read(count))
   var packed = Packed { input, unpacker }
-  output = options.output.path()
   only = options.only else return write_folder(
-    output,
-    access,
+    output.path,
+    source.access,
     catalog.top,
     catalog.items,
     edit packed,
@@ -38,16 +37,12 @@ fn decompress_folder(take input: Input, options: Decompress) {
   match item.entry.kind {
     :link(_) => fail BadChoice.link
     :folder => {
-      write_folder(output, access, attributes, catalog.below(item.entry.path), edit packed, :part)
+      below = catalog.below(item.entry.path)
+      write_folder(output.path, source.access, attributes, below, edit packed, :part)
     }
-    :file(_) => write_output(
-      options.input.path(),
-      access,
-      output,
-      options.force,
-      write => packed.copy_file(item, write),
-      restored: attributes,
-    )
+    :file(_) => {
+      write_output(source, output, write => packed.copy_file(item, write), restored: attributes)
+    }
   }
 }
 

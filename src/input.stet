@@ -1,8 +1,8 @@
 // Reads INPUT, if it's a file or a stream.
 part of main
 
-// An open file or stream. With no `file`, it's standard input.
-type Input { file: io.File?, reader: io.Reader, watching: Watching }
+// An open file or stream. With no `path` or `file`, it's standard input.
+type Input { path: Path?, file: io.File?, reader: io.Reader, watching: Watching }
 
 // A watch only lasts from a regular file's first read to its last.
 type Watching = off | due | on(Watch) | ended
@@ -11,7 +11,7 @@ type Watching = off | due | on(Watch) | ended
 fn Input.open(path: Path?) -> Input {
   file = if path is some(named) { io.open(named) } else { none }
   reader = reader_of(file)
-  Input { file, reader, watching: :off }
+  Input { path, file, reader, watching: :off }
 }
 
 // If it's a regular file, reading it fails once it has changed.
@@ -75,6 +75,8 @@ fn Input.details(self) -> unix.Metadata? {
   if @file is some(opened) { return file_details.metadata_of(opened) }
   file_details.metadata("/dev/stdin", follow: true)
 }
+
+fn Input.source(self) -> Source { Source { path: @path, access: @access() } }
 
 fn Input.access(self) -> Access {
   details = @details() else return :pipe

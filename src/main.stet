@@ -17,7 +17,7 @@ import ./entries { Attributes, Entry, Kind }
 import ./framing { BadArchive }
 import ./listing
 import ./memory { Memory }
-import ./privacy { Permissions, Access }
+import ./privacy { Access, Permissions }
 import ./report { Report }
 import ./stopping { stop_if_canceled, stop_signals }
 
@@ -25,6 +25,7 @@ import ./stopping { stop_if_canceled, stop_signals }
 claim never uses files except [
   files.read,
   write_output,
+  save_output,
   write_folder,
   open_folder_of,
   obstacle_to_removing,
@@ -37,23 +38,23 @@ claim before Original.remove(_, _) { save_with returned _ }
 
 fn decompress(options: Decompress) {
   var input = Input.open(options.input.path())
+  output = Output { path: options.output.path(), force: options.force }
 
   // A stream may keep it waiting for the header, so a mistake in the output is reported first.
-  if input.reader.size() is none {
-    _ = check_output(options.input.path(), options.output.path(), options.force)
+  if input.reader.size() is none { _ = check_output(input.path, output.path, output.force) }
+
+  if options.only is not none or input.holds_folder() {
+    return decompress_folder(input, output, options)
   }
 
-  if options.only is not none or input.holds_folder() { return decompress_folder(input, options) }
-
-  access = input.access()
-  write_output(options.input.path(), access, options.output.path(), options.force, write => {
+  write_output(input.source(), output, write => {
     archive.decompress(options.max_memory.size, count => input.read(count), write)
   })
 }
 
 fn list(options: Listing) {
   var input = Input.open(options.input.path())
-  write_output(options.input.path(), input.access(), none, force: false, write => {
+  write_output(input.source(), Output.standard(), write => {
     (catalog, _) = archive.open_folder(options.max_memory.size, count => input.read(count))
     for item in catalog.items { write(listing.line(item.entry)) }
   })
@@ -92,8 +93,8 @@ fn run(command: Command) -> u8 {
         for problem in left.problems { warn(problem) }
         complain(2, "the archive is saved, but --remove couldn't remove the input")
       }
-      BadInput(folder) => {
-        for problem in folder.problems { warn(problem) }
+      BadInput(input) => {
+        for problem in input.problems { warn(problem) }
         2
       }
       error.Error(problem) => complain(2, problem.operator_message())

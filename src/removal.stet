@@ -21,7 +21,7 @@ fn Original.of(input: Path?, output: Path?) -> Original {
   name = path.name() else fail BadRemoval.unnamed
 
   saved = output else fail BadRemoval.output
-  if is_stream(saved) { fail BadRemoval.output }
+  if is_never_saved(saved) { fail BadRemoval.output }
 
   original = Original {
     path,
@@ -32,12 +32,6 @@ fn Original.of(input: Path?, output: Path?) -> Original {
 
   original.check_no_obstacle(details)
   original
-}
-
-fn is_stream(output: Path) -> Bool {
-  // A descriptor that isn't open has only its spelling to go by.
-  kind = io.stat(output)?.kind else return output.display().cut_last('/').0 == "/dev/fd"
-  kind is not :file or is_descriptor(output)
 }
 
 // A removal that stops halfway can't be undone, so this looks for whatever would stop it.
@@ -150,7 +144,7 @@ fn Original.remove(self, tree: Tree?) {
       remove_unchanged(@parent, name, stamp) catch reason { fail io.error(@path, reason) }
     } catch failure {
       var problems: List<Text> = match failure {
-        BadInput(folder) => folder.problems
+        BadInput(input) => input.problems
         BadOutput(problem) => [problem.message]
         io.Error(problem) => ["{problem}"]
       }

@@ -85,7 +85,7 @@ fn limit_of(details: unix.Metadata) -> Permissions {
   if details.kind is :folder { privacy.limit_of_folder(own) } else { own }
 }
 
-fn Survey.access(self) -> Access { :folder(@limits.keys()) }
+fn Survey.source(self, path: Path) -> Source { Source { path, access: :folder(@limits.keys()) } }
 
 // Whether an archive that's been narrowed by this survey is private enough for `limit` too.
 fn Survey.covers(self, limit: Permissions) -> Bool {
