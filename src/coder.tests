@@ -17,6 +17,10 @@ test "decoding undoes encoding" (steps: List<Step>) {
   expect decode_all(encode_all(steps), steps) == steps.map(step => step.bit)
 }
 
+test "the proved round trip runs" (steps: List<Step>) {
+  expect round_trips(steps, encode_all(steps))
+}
+
 test "even odds write each bit inverted, and then four closing bytes" {
   bits: List<Bit> = [1, 0, 1, 1, 0, 0, 0, 0]
   steps = bits.map(bit => Step { bit, probability: certainty / 2 })

@@ -5,6 +5,9 @@ pub data Step { bit: Bit, probability: Probability }
 
 // For any bits and probabilities: if `stream` is what the encoder writes, then the decoder, given
 // the same probabilities, accepts it and returns the same bits.
+//
+// The archive's round trip only covers the probabilities that today's predictor gives. This covers
+// any at all, so it shows that no model, however wrong, could make a bit impossible to code.
 pub fn round_trips(steps: [Step], stream: [u8]) -> Bool {
   claim result
   claim never panics
