@@ -39,7 +39,6 @@ Predicting:
 
 Archives:
 - A file's archive is never larger than the file by more than 36 bytes, plus 20 for each block.
-- The units K, M and G are powers of 1,024, and a size with no unit is in bytes.
 - An archive doesn't hold INPUT's own name, any group or sticky bit, or a link's time.
 - An archive is refused if it has bytes after its end, so archives can't be joined end to end. So is
   one whose entries aren't in the listing's order, or that lacks an entry's folder.
